@@ -1,0 +1,3 @@
+// Packs a runbook's numeric guards into 16-bit tables, rounding each limit toward its safe side.
+
+pub module

@@ -2,6 +2,111 @@
 
 pub module
 
-import ./rounding
+import half { F16 }
+import ./rounding { round_down, round_up, widen }
+
+must not panic
 
 pub type Limit = rounding.Limit
+
+// The original limits on one field. A side that's left out has no limit.
+pub data Guard {
+  field: Text,
+  low: Limit = Limit { value: -F64.infinity() },
+  high: Limit = Limit { value: F64.infinity() },
+}
+
+pub fn Guard.accepts(self, x: F64) -> Bool {
+  claim result
+    == (@low.value <= x <= @high.value
+      and not (@low.is_open and x == @low.value)
+      and not (@high.is_open and x == @high.value))
+
+  @low.floors(x) and @high.caps(x)
+}
+
+// A guard's limits as 16-bit floats. Both ends are included.
+pub data Range { low: F16, high: F16 }
+
+pub fn Range.accepts(self, x: F64) -> Bool { widen(@low) <= x <= widen(@high) }
+
+// A range that holds only an infinity has vanished too, since no real reading could pass.
+fn Range.has_vanished(self) -> Bool {
+  (low, high) = (widen(@low), widen(@high))
+  not (low <= high and low < F64.infinity() and high > -F64.infinity())
+}
+
+// One range for each guard, in the guards' order.
+pub type Table { pub readonly ranges: List<Range> }
+  claim every range in @ranges { not range.has_vanished() }
+
+// A guard that can't go in a table.
+pub data Refusal { field: Text, reason: RefusalReason }
+
+pub type RefusalReason = range_vanishes | limit_is_nan
+
+Refusal is Shown {
+  fn text(self) -> Text {
+    match @reason {
+      :range_vanishes => "{@field}: no 16-bit number lies between its limits"
+      :limit_is_nan => "{@field}: one of its limits isn't a number"
+    }
+  }
+}
+
+// Rounds each lower limit up and each upper limit down. It refuses the first guard that's left with
+// no number to accept.
+pub fn Table.of(guards: [Guard]) -> Table fails Refusal {
+  claim fails == any guard in guards { not has_room(guard) }
+  claim if fails Refusal { field, .. } {
+    any guard in guards { guard.field == field and not has_room(guard) }
+  }
+
+  claim if succeeds {
+    result.ranges.size == guards.size and every i, guard in guards {
+      is_safe(result.ranges[i], guard) and is_nearest(result.ranges[i], guard)
+    }
+  }
+
+  var ranges = List<Range>()
+  for guard in guards { ranges.push(guard.rounded()) }
+  Table { ranges }
+}
+
+fn Guard.rounded(self) -> Range fails Refusal {
+  claim fails == not has_room(self)
+  claim if fails Refusal { field, .. } { field == @field }
+  claim if succeeds {
+    is_safe(result, self) and is_nearest(result, self) and not result.has_vanished()
+  }
+
+  if @low.value.is_nan() or @high.value.is_nan() {
+    fail Refusal { field: @field, reason: :limit_is_nan }
+  }
+
+  if round_up(@low) is some(low) and round_down(@high) is some(high) {
+    range = Range { low, high }
+    if not range.has_vanished() { return range }
+  }
+
+  fail Refusal { field: @field, reason: :range_vanishes }
+}
+
+// Whether the guard accepts some finite 16-bit number.
+spec fn has_room(guard: Guard) -> Bool {
+  any x: F16 { widen(x).is_finite() and guard.accepts(widen(x)) }
+}
+
+// Whether the range accepts nothing that the guard rejects.
+spec fn is_safe(range: Range, guard: Guard) -> Bool {
+  every x: F64 {
+    if range.accepts(x) { guard.accepts(x) }
+  }
+}
+
+// Whether the range gives up no 16-bit number that the guard accepts.
+spec fn is_nearest(range: Range, guard: Guard) -> Bool {
+  every x: F16 {
+    if guard.accepts(widen(x)) { range.accepts(widen(x)) }
+  }
+}

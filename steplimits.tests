@@ -1,0 +1,51 @@
+fn between(field: Str, low: F64, high: F64) -> Guard {
+  Guard { field, low: Limit { value: low }, high: Limit { value: high } }
+}
+
+fn ends(table: Table) -> List<(F64, F64)> {
+  table.ranges.map(range => (widen(range.low), widen(range.high)))
+}
+
+fn runbook() -> List<Guard> {
+  coolant = Guard { field: "coolant", high: Limit { value: 81.5, is_open: true } }
+  [coolant, between("pressure", 2.1, 3.8)]
+}
+
+test "each limit moves toward its safe side" {
+  expect ends(Table.of(runbook())) == [(-F64.infinity(), 81.4375), (2.1015625, 3.798828125)]
+}
+
+test "a range may hold a single value" {
+  expect ends(Table.of([between("a", 1.9999, 2.0001), between("b", 0.0, -0.0)]))
+    == [(2.0, 2.0), (0.0, 0.0)]
+}
+
+test "a guard whose range would vanish is refused by name" {
+  (low, high) = each(
+    (2.1, 2.101),  // It lies between two neighbors.
+    (3.0, 2.0),
+    (1e-9, 1e-8),
+    (65_505.0, 1e9),
+    (65_505.0, F64.infinity()),
+    (-F64.infinity(), -65_505.0),
+  )
+  expect Table.of(
+    runbook() + [between("flow", low, high), between("later", 1.0, 0.0)]
+  ) fails Refusal { field: "flow", reason: :range_vanishes }
+}
+
+test "open limits on neighboring values leave nothing" {
+  low = Limit { value: 2048.0, is_open: true }
+  high = Limit { value: 2050.0, is_open: true }
+  expect Table.of([Guard { field: "rpm", low, high }]) fails Refusal { field: "rpm", .. }
+}
+
+test "a limit that isn't a number is refused" {
+  guard = each(between("flow", F64.nan(), 1.0), between("flow", 1.0, F64.nan()))
+  expect Table.of([guard]) fails Refusal { field: "flow", reason: :limit_is_nan }
+}
+
+test "a refusal's message names the field" {
+  refusal = Refusal { field: "flow", reason: :range_vanishes }
+  expect "{refusal}" == "flow: no 16-bit number lies between its limits"
+}

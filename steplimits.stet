@@ -92,6 +92,38 @@ fn Guard.rounded(self) -> Range fails Refusal {
   fail Refusal { field: @field, reason: :range_vanishes }
 }
 
+// `outside` has the position of the first value that's out of range, which is also its guard's.
+pub type Verdict = accepted | outside(Size) | wrong_size
+
+// Whether a reading has one value for each guard, in the guards' order, and each is in range. A NaN
+// is never in range.
+pub fn Table.accepts(self, reading: [F64]) -> Bool {
+  claim result == (reading.size == @ranges.size and every i, x in reading { @ranges[i].accepts(x) })
+
+  @check(reading) is :accepted
+}
+
+// Checks a reading as `accepts` does, and says why if it's rejected.
+pub fn Table.check(self, reading: [F64]) -> Verdict {
+  claim (result is :wrong_size) == (reading.size != @ranges.size)
+  claim if result is :accepted {
+    every i, x in reading { @ranges[i].accepts(x) }
+  }
+
+  claim if result is :outside(at) {
+    at < reading.size
+      and not @ranges[at].accepts(reading[at])
+      and every i in 0..at { @ranges[i].accepts(reading[i]) }
+  }
+
+  if reading.size != @ranges.size { return :wrong_size }
+  for i, x in reading {
+    if not @ranges[i].accepts(x) { return :outside(i) }
+  }
+
+  :accepted
+}
+
 // Whether the guard accepts some finite 16-bit number.
 spec fn has_room(guard: Guard) -> Bool {
   any x: F16 { widen(x).is_finite() and guard.accepts(widen(x)) }

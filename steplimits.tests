@@ -49,3 +49,37 @@ test "a refusal's message names the field" {
   refusal = Refusal { field: "flow", reason: :range_vanishes }
   expect "{refusal}" == "flow: no 16-bit number lies between its limits"
 }
+
+test "a reading is checked against the rounded limits" {
+  table = Table.of(runbook())
+  expect table.check([81.4375, 2.1015625]) == :accepted and table.accepts([-1e300, 3.0])
+  expect table.check([81.5, 3.0]) == :outside(0)
+  expect table.check([90.0, 9.0]) == :outside(0)
+
+  // The original accepts 3.8, but the table has no way to say so without also accepting 3.8005.
+  expect table.check([20.0, 3.8]) == :outside(1)
+}
+
+test "a NaN is rejected even where there's no limit" {
+  expect Table.of([Guard { field: "any" }]).check([F64.nan()]) == :outside(0)
+}
+
+test "a reading needs exactly one value for each guard" {
+  table = Table.of(runbook())
+  expect table.check([20.0]) == :wrong_size and not table.accepts([20.0])
+  expect table.check([20.0, 3.0, 3.0]) == :wrong_size and not table.accepts([20.0, 3.0, 3.0])
+  expect Table.of([]).accepts([])
+}
+
+test "nothing just outside an original limit gets through" (low: Limit, high: Limit) {
+  table = Table.of([Guard { field: "x", low, high }]) catch _ { return }
+  if low.is_open { expect not table.accepts([low.value]) }
+  if high.is_open { expect not table.accepts([high.value]) }
+  if low.value.is_finite() {
+    expect not table.accepts([low.value.nextafter(-F64.infinity())])
+  }
+
+  if high.value.is_finite() {
+    expect not table.accepts([high.value.nextafter(F64.infinity())])
+  }
+}

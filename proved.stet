@@ -1,0 +1,11 @@
+// The package's promises that span several calls. Users can't import this file.
+import ./steplimits { Guard, Table }
+
+// A reading that the packed check accepts is accepted by the original limits.
+pub fn is_accepted_when_packed(guards: [Guard], reading: [F64]) -> Bool {
+  claim if succeeds and result {
+    reading.size == guards.size and every i, guard in guards { guard.accepts(reading[i]) }
+  }
+
+  Table.of(guards).accepts(reading)
+}

@@ -7,5 +7,12 @@ pub fn is_accepted_when_packed(guards: [Guard], reading: [F64]) -> Bool {
     reading.size == guards.size and every i, guard in guards { guard.accepts(reading[i]) }
   }
 
-  Table.of(guards).accepts(reading)
+  Table.unpack(Table.of(guards).pack()).accepts(reading)
+}
+
+// Packing a table and unpacking it gives the same limits in the same order.
+pub fn round_trip(table: Table) -> Table {
+  claim succeeds and result.ranges == table.ranges
+
+  Table.unpack(table.pack())
 }

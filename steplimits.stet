@@ -124,6 +124,54 @@ pub fn Table.check(self, reading: [F64]) -> Verdict {
   :accepted
 }
 
+// Words that no table packs to. `empty_range` has the position of the first guard that has a NaN
+// for a limit, or accepts no finite number.
+pub type Damaged = odd_size | empty_range(Size)
+
+Damaged is Shown {
+  fn text(self) -> Text {
+    match self {
+      :odd_size => "the table ends partway through a guard"
+      :empty_range(position) => "guard {position} of the table accepts no number"
+    }
+  }
+}
+
+// Returns the words that a controller stores: for each guard in order, the bits of its lower limit
+// and then those of its upper one.
+pub fn Table.pack(self) -> List<u16> {
+  claim result.size == 2 * @ranges.size
+  claim every i, range in @ranges {
+    result[2 * i] == range.low.bits() and result[2 * i + 1] == range.high.bits()
+  }
+
+  List.filled_by(2 * @ranges.size, i => {
+    range = @ranges[i / 2]
+    if i % 2 == 0 { range.low.bits() } else { range.high.bits() }
+  })
+}
+
+// Reads what `pack` wrote. There's no checksum, so a flipped bit can give another valid table.
+pub fn Table.unpack(words: [u16]) -> Table fails Damaged {
+  claim fails
+    == (words.size % 2 != 0 or any i in 0..words.size / 2 { range_in(words, i).has_vanished() })
+  claim if succeeds {
+    2 * result.ranges.size == words.size
+      and every i, range in result.ranges { range == range_in(words, i) }
+  }
+
+  if words.size % 2 != 0 { fail :odd_size }
+  ranges = List.filled_by(words.size / 2, i => range_in(words, i))
+  if ranges.find_where(range => range.has_vanished()) is some(i) { fail :empty_range(i) }
+  Table { ranges }
+}
+
+fn range_in(words: [u16], position: Size) -> Range {
+  require 2 * position + 1 < words.size
+
+  Range { low: F16.from_bits(words[2 * position]), high: F16.from_bits(words[2 * position + 1]) }
+}
+
 // Whether the guard accepts some finite 16-bit number.
 spec fn has_room(guard: Guard) -> Bool {
   any x: F16 { widen(x).is_finite() and guard.accepts(widen(x)) }

@@ -83,3 +83,30 @@ test "nothing just outside an original limit gets through" (low: Limit, high: Li
     expect not table.accepts([high.value.nextafter(F64.infinity())])
   }
 }
+
+test "the packed words, worked by hand" {
+  words: List<u16> = [0xfc00, 0x5517, 0x4034, 0x4399]
+  expect Table.of(runbook()).pack() == words
+  expect ends(Table.unpack(words)) == [(-F64.infinity(), 81.4375), (2.1015625, 3.798828125)]
+  expect Table.of([]).pack().is_empty() and Table.unpack([]).ranges.is_empty()
+}
+
+test "words that no table packs to are refused" {
+  expect Table.unpack([0, 0, 0]) fails :odd_size
+
+  // These are the wrong way round, a NaN on each side, and each infinity alone.
+  (low, high) = each((0x4000, 0x3c00), (0xffff, 0), (0, 0x7c01), (0x7c00, 0x7c00), (0xfc00, 0xfc00))
+  expect Table.unpack([0, 0, u16(low), u16(high)]) fails :empty_range(1)
+}
+
+test "limits that are already rounded don't move again" (guards: List<Guard>) {
+  table = Table.of(guards.filter(guard => is_packable(guard)))
+  unpacked = ends(Table.unpack(table.pack()))
+  expect unpacked == ends(table)
+  expect Table.of(unpacked.map(((low, high)) => between("x", low, high))).pack() == table.pack()
+}
+
+fn is_packable(guard: Guard) -> Bool {
+  _ = Table.of([guard]) catch _ { return false }
+  true
+}

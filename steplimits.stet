@@ -2,7 +2,10 @@
 
 pub module
 
+part rules
+
 import half { F16 }
+import type_parts { End, Rule }
 import ./rounding { round_down, round_up, widen }
 
 must not panic

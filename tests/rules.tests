@@ -1,0 +1,106 @@
+import steplimits { Guard, Limit, Reading, Table, Unreadable, guards_of }
+import ./claimed { Claimed }
+
+// Each guard's field, with its limits once they're rounded.
+fn rounded<R: Reading>() -> List<Text> {
+  guards = guards_of<R>()
+  table = Table.of(guards)
+  List.filled_by(guards.size, i => {
+    range = table.ranges[i]
+    "{guards[i].field} {F64(range.low.to_f32())} {F64(range.high.to_f32())}"
+  })
+}
+
+data Cooling { coolant: F64, spare: F64, pressure: F64 }
+  where 2.1 <= pressure <= 3.8, coolant < 81.5
+
+test "limited fields are collected in the record's order" {
+  coolant = Guard { field: "coolant", high: Limit { value: 81.5, is_open: true } }
+  pressure = Guard { field: "pressure", low: Limit { value: 2.1 }, high: Limit { value: 3.8 } }
+  expect guards_of<Cooling>() == [coolant, pressure]
+}
+
+data Layered { a: F64, b: F64, c: F64 }
+  where a <= 2,
+    a < 2,
+    a <= 9,
+    a > 1,
+    a >= 1,
+    a >= 0,
+    b < 2,
+    b <= 2,
+    b >= 1,
+    b > 1,
+    c <= 9,
+    c <= 2,
+    c >= 0,
+    c >= 1
+
+test "the strictest rule on each side wins" {
+  expect rounded<Layered>()
+    == ["a 1.0009765625 1.9990234375", "b 1.0009765625 1.9990234375", "c 1 2"]
+}
+
+const trip_point = 2.50
+const unlimited = 1e308 * 10.0
+
+data Spelled { a: F64, b: F64, c: F64, d: F64, e: F64 }
+  where -1_000.5 <= a <= 1E+2,
+    0x10 >= b and b >= -125e-3,
+    -trip_point <= c <= trip_point,
+    d == 1.5,
+    e < unlimited
+
+test "however a limit is spelled" {
+  expect rounded<Spelled>()
+    == ["a -1000.5 100", "b -0.125 16", "c -2.5 2.5", "d 1.5 1.5", "e -Infinity 65504"]
+}
+
+data Counts { duty: u8, trim: i8, raw: u16, tilt: i16, pulses: u32, rpm: Int, total: u64 }
+  where duty <= 100,
+    trim > 0,
+    raw >= 1,
+    tilt < 0,
+    pulses < 10,
+    rpm > 2048,
+    total <= 18_446_744_073_709_551_614
+
+test "whole numbers" {
+  expect rounded<Counts>() == [
+    "duty 0 100", "trim 1 127", "raw 1 65504", "tilt -32768 -1", "pulses 0 9", "rpm 2050 Infinity",
+    "total 0 65504",
+  ]
+}
+
+// As an F32, the first number is 0.5, and so is the second.
+data Narrow { below: F32, up_to: F32 } where below < 0.50000001, up_to <= 0.499999999
+data Wide { below: F64, up_to: F64 } where below < 0.50000001, up_to <= 0.499999999
+
+test "a literal means what it does in its field's type" {
+  expect rounded<Narrow>() == ["below -Infinity 0.499755859375", "up_to -Infinity 0.5"]
+  expect rounded<Wide>() == ["below -Infinity 0.5", "up_to -Infinity 0.499755859375"]
+}
+
+data Related { inlet: F64, outlet: F64 } where inlet > 0, inlet < outlet
+data Notched { speed: F64 } where speed < 5 or speed > 7
+
+test "a rule that isn't a plain limit is refused" {
+  expect guards_of<Related>() fails Unreadable { field: "", reason: :not_a_limit("inlet < outlet") }
+  expect guards_of<Notched>() fails Unreadable {
+    reason: :not_a_limit("speed < 5 or speed > 7"),
+    ..,
+  }
+
+  problem = Unreadable { field: "", reason: :not_a_limit("inlet < outlet") }
+  expect "{problem}" == "`inlet < outlet` isn't a plain limit on one number"
+}
+
+test "a claim is refused, since it doesn't give its range" {
+  expect guards_of<Claimed>() fails Unreadable { reason: :not_a_limit("@level < 3.0"), .. }
+}
+
+data Tight { coolant: F64, flow: F64 } where coolant < 81.5, 2.1 <= flow <= 2.101
+
+test "a declared range that would vanish is refused by name" {
+  expect rounded<Tight>() fails steplimits.Refusal { field: "flow", reason: :range_vanishes }
+}

@@ -5,31 +5,41 @@ part of steplimits
 // Returns a guard for each field that has a limit, in the order that the fields are declared. If
 // several rules limit one side of a field, the strictest wins.
 pub fn guards_of<R: Reading>() -> List<Guard> fails Unreadable {
-  R.numbers("").filter(number => number.is_limited).map(number => number.guard)
+  limited = R.numbers("").filter(number => number.is_limited)
+  confirm<R>(limited)
+  limited.map(number => number.guard)
 }
 
 // A rule that no guard can stand for. Leaving it out would let through readings that it rejects.
 // `field` is empty if the rule is about the record as a whole.
 pub data Unreadable { field: Text, reason: UnreadableReason }
 
-// `not_a_limit` has the rule as it's written.
-pub type UnreadableReason = not_a_limit(Text)
+// `not_a_limit` has the rule as it's written. `misread` means that the record itself disagrees with
+// the limits that were read from it.
+pub type UnreadableReason = not_a_limit(Text) | misread
 
 Unreadable is Shown {
   fn text(self) -> Text {
     place = if @field.is_empty() { "" } else { "{@field}: " }
     match @reason {
       :not_a_limit(rule) => "{place}`{rule}` isn't a plain limit on one number"
+      :misread => "{place}its limits can't be read exactly, so write them out as numbers"
     }
   }
 }
 
-// A type whose rules can be collected. Nothing is ever built, but without `builds` a type's claims
-// would be hidden from `facts.rules`, and so left out silently.
-pub trait Reading reads, builds {
+// A type whose rules can be collected.
+pub trait Reading: Owned reads, builds {
   // Lists the numbers that a value at `path` holds, each with the limits that are known so far.
   internal numbers(path: Str) -> List<Number> fails Unreadable
+
+  // Builds a value whose numbers are each the least that their floor allows. It fails if that value
+  // breaks one of the type's rules.
+  internal sample(path: Str, floors: Floors) -> Self fails Unreadable
 }
+
+// A lower limit for each limited number, by its path.
+internal type Floors = Map<Text, Limit>
 
 // `is_limited` says whether any rule has been applied to it.
 internal type Number { guard: Guard, kind: Kind, is_limited: Bool = false }
@@ -38,10 +48,12 @@ type Kind = f64 | f32 | whole
 
 F64 is Reading {
   fn numbers(path: Str) -> List<Number> { [Number { guard: Guard { field: path }, kind: :f64 }] }
+  fn sample(path: Str, floors: Floors) -> F64 { floor_at(path, floors) }
 }
 
 F32 is Reading {
   fn numbers(path: Str) -> List<Number> { [Number { guard: Guard { field: path }, kind: :f32 }] }
+  fn sample(path: Str, floors: Floors) -> F32 { F32(floor_at(path, floors)) }
 }
 
 // A narrow integer's range is a limit too, so "duty: u8" with "duty <= 100" rejects -5. The far
@@ -49,38 +61,59 @@ F32 is Reading {
 // fine.
 u8 is Reading {
   fn numbers(path: Str) -> List<Number> { whole(path, 0.0, 255.0) }
+  fn sample(path: Str, floors: Floors) -> u8 {
+    u8(floor_at(path, floors).to_int_clamped(u8.min_value(), u8.max_value()))
+  }
 }
 
 i8 is Reading {
   fn numbers(path: Str) -> List<Number> { whole(path, -128.0, 127.0) }
+  fn sample(path: Str, floors: Floors) -> i8 {
+    i8(floor_at(path, floors).to_int_clamped(i8.min_value(), i8.max_value()))
+  }
 }
 
 u16 is Reading {
   fn numbers(path: Str) -> List<Number> { whole(path, 0.0, 65_535.0) }
+  fn sample(path: Str, floors: Floors) -> u16 {
+    u16(floor_at(path, floors).to_int_clamped(u16.min_value(), u16.max_value()))
+  }
 }
 
 i16 is Reading {
   fn numbers(path: Str) -> List<Number> { whole(path, -32_768.0, 32_767.0) }
+  fn sample(path: Str, floors: Floors) -> i16 {
+    i16(floor_at(path, floors).to_int_clamped(i16.min_value(), i16.max_value()))
+  }
 }
 
 u32 is Reading {
   fn numbers(path: Str) -> List<Number> { whole(path, low: 0.0) }
+  fn sample(path: Str, floors: Floors) -> u32 {
+    u32(floor_at(path, floors).to_int_clamped(u32.min_value(), u32.max_value()))
+  }
 }
 
 u64 is Reading {
   fn numbers(path: Str) -> List<Number> { whole(path, low: 0.0) }
+  fn sample(path: Str, floors: Floors) -> u64 { u64(floor_at(path, floors).to_int_clamped(low: 0)) }
 }
 
 i32 is Reading {
   fn numbers(path: Str) -> List<Number> { whole(path) }
+  fn sample(path: Str, floors: Floors) -> i32 {
+    i32(floor_at(path, floors).to_int_clamped(i32.min_value(), i32.max_value()))
+  }
 }
 
 Int is Reading {
   fn numbers(path: Str) -> List<Number> { whole(path) }
+  fn sample(path: Str, floors: Floors) -> Int { floor_at(path, floors).to_int_clamped() }
 }
 
 i128 is Reading {
   fn numbers(path: Str) -> List<Number> { whole(path) }
+  fn sample(path: Str, floors: Floors) -> i128 { i128(floor_at(path, floors).to_int_clamped()) }
 }
 
 fn whole(path: Str, low: F64 = -F64.infinity(), high: F64 = F64.infinity()) -> List<Number> {
@@ -95,6 +128,22 @@ every record of Reading is Reading {
     for rule in Self.facts.rules { apply(rule, path, edit found) }
     found
   }
+
+  fn sample(path: Str, floors: Floors) -> Self fails Unreadable {
+    (Self {
+      for part<F> => F.sample(path_to(path, part.name), floors)
+    }) catch type_parts.Unmet(unmet) {
+      fail misread(Self.facts.rules, unmet, path)
+    }
+  }
+}
+
+// A number with no floor can be anything, so it gets the least of all.
+fn floor_at(path: Str, floors: Floors) -> F64 { floors.get(path)?.value else -F64.infinity() }
+
+fn misread(rules: [Rule], unmet: type_parts.Unmet, path: Str) -> Unreadable {
+  field = if rules.get(unmet.rule) is some(rule) { field_of(rule, path) } else { Text(path) }
+  Unreadable { field, reason: :misread }
 }
 
 fn path_to(path: Str, name: Str) -> Text {
@@ -145,4 +194,46 @@ fn limit_at(end: End, kind: Kind) -> Limit? {
   }
 
   Limit { value, is_open: end.is_open }
+}
+
+// Tries the rounded limits on the record itself, which has to accept both ends of each float's
+// range and reject the 16-bit values just beyond them.
+//
+// A constant's text can differ from its value. That of "const x: F32 = 0.50000001" is "0.50000001",
+// even where it limits an F64, and that of an F32 sum is worked out as an F64.
+fn confirm<R: Reading>(limited: [Number]) fails Unreadable {
+  // If there's no table, there's nothing to confirm, and `Table.of` will tell the caller why.
+  table = Table.of(limited.map(number => number.guard)) catch _ { return }
+
+  var floors = Floors()
+  for i, number in limited {
+    floors[number.guard.field] = if number.is_float() {
+      Limit { value: widen(table.ranges[i].low) }
+    } else {
+      number.guard.low
+    }
+  }
+
+  _ = R.sample("", floors)
+  for i, number in limited {
+    if not number.is_float() { continue }
+    field = number.guard.field
+    (low, high) = (widen(table.ranges[i].low), widen(table.ranges[i].high))
+    below = round_down(Limit { value: low, is_open: true })
+    above = round_up(Limit { value: high, is_open: true })
+    is_exact = allows<R>(floors, field, high)
+      and not (below is some(x) and allows<R>(floors, field, widen(x)))
+      and not (above is some(y) and allows<R>(floors, field, widen(y)))
+    if not is_exact { fail Unreadable { field, reason: :misread } }
+  }
+}
+
+fn Number.is_float(self) -> Bool { @kind is :f64 | :f32 }
+
+// Whether the record's own rules allow a value in one field, with the others at their floors.
+fn allows<R: Reading>(floors: Floors, field: Str, value: F64) -> Bool {
+  var moved = copy floors
+  moved[field] = Limit { value }
+  _ = R.sample("", moved) catch _ { return false }
+  true
 }

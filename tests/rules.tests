@@ -81,6 +81,41 @@ test "a literal means what it does in its field's type" {
   expect rounded<Wide>() == ["below -Infinity 0.5", "up_to -Infinity 0.499755859375"]
 }
 
+const tenth: F32 = 0.1
+const over_half = 0.50000001
+
+data Mixed { a: F64, b: F32, c: F64 } where a <= tenth, b < over_half, c < over_half
+
+test "a constant may have either float type" {
+  expect rounded<Mixed>()
+    == ["a -Infinity 0.0999755859375", "b -Infinity 0.499755859375", "c -Infinity 0.5"]
+}
+
+// The first two are 0.5, the third is under it, and the last is 0.099609375 and not 0.1.
+const narrow_over: F32 = 0.50000001
+const narrow_under: F32 = 0.499999999
+const wide_under: F64 = 0.499999999
+const difference: F32 = 10_000.1 - 10_000.0
+
+data TooHigh { a: F64, b: F64 } where a > 0, b < narrow_over
+data TooLow { a: F64, b: F64 } where a > 0, b > narrow_under
+data TooHighForF32 { b: F32 } where b <= wide_under
+data Computed { b: F32 } where b < difference
+data NotHighEnough { b: F64 } where b <= narrow_under
+data NotLowEnough { b: F64 } where b >= narrow_over
+
+test "a constant whose text would let a bad reading through is refused" {
+  expect guards_of<TooHigh>() fails Unreadable { field: "b", reason: :misread }
+  expect guards_of<TooLow>() fails Unreadable { field: "b", reason: :misread }
+  expect guards_of<TooHighForF32>() fails Unreadable { field: "b", reason: :misread }
+  expect guards_of<Computed>() fails Unreadable { field: "b", reason: :misread }
+}
+
+test "a constant whose text would round a step too far is refused" {
+  expect guards_of<NotHighEnough>() fails Unreadable { field: "b", reason: :misread }
+  expect guards_of<NotLowEnough>() fails Unreadable { field: "b", reason: :misread }
+}
+
 data Related { inlet: F64, outlet: F64 } where inlet > 0, inlet < outlet
 data Notched { speed: F64 } where speed < 5 or speed > 7
 

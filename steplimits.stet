@@ -2,7 +2,7 @@
 
 pub module
 
-part rules
+part fields, rules
 
 import half { F16 }
 import type_parts { End, Rule }

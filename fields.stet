@@ -10,6 +10,8 @@ pub trait Reading: Owned reads, builds {
   // Builds a value whose numbers are each the least that their floor allows. It fails if that value
   // breaks one of the type's rules.
   internal sample(path: Str, floors: Floors) -> Self fails Unreadable
+
+  else "A reading can hold numbers, records, text, Bools, times, plain cases, optionals and lists."
 }
 
 // A lower limit for each limited number, by its path.
@@ -97,19 +99,90 @@ fn whole(path: Str, low: F64 = -F64.infinity(), high: F64 = F64.infinity()) -> L
 
 every record of Reading is Reading {
   fn numbers(path: Str) -> List<Number> fails Unreadable {
+    if Self.facts.nests { fail Unreadable { field: path, reason: :holds_itself } }
+
     var found = List<Number>()
-    for part<F> in Self { found.append(F.numbers(path_to(path, part.name))) }
+    for part<F> in Self {
+      found.append(F.numbers(path_to_part(path, part.name, part.index)))
+    }
+
     for rule in Self.facts.rules { apply(rule, path, edit found) }
     found
   }
 
   fn sample(path: Str, floors: Floors) -> Self fails Unreadable {
     (Self {
-      for part<F> => F.sample(path_to(path, part.name), floors)
+      for part<F> => F.sample(path_to_part(path, part.name, part.index), floors)
     }) catch type_parts.Unmet(unmet) {
       fail misread(Self.facts.rules, unmet, path)
     }
   }
+}
+
+// A refined or distinct type, a Box or a Frozen adds its own rules to those of the type inside.
+every wrapper of Reading is Reading {
+  fn numbers(path: Str) -> List<Number> fails Unreadable {
+    var found = List<Number>()
+    for _<F> in Self { found.append(F.numbers(path)) }
+    for rule in Self.facts.rules { apply(rule, path, edit found) }
+    found
+  }
+
+  fn sample(path: Str, floors: Floors) -> Self fails Unreadable {
+    (Self { for _<F> => F.sample(path, floors) }) catch type_parts.Unmet(unmet) {
+      fail misread(Self.facts.rules, unmet, path)
+    }
+  }
+}
+
+// A table has one range for each value, so it has no place for the limits on a list's items, or on
+// a number that may be missing.
+List<T: Reading> is Reading {
+  fn numbers(path: Str) -> List<Number> fails Unreadable { unlimited<T>(path) }
+  fn sample(_path: Str, _floors: Floors) -> Self { [] }
+}
+
+Optional<T: Reading> is Reading {
+  fn numbers(path: Str) -> List<Number> fails Unreadable { unlimited<T>(path) }
+  fn sample(_path: Str, _floors: Floors) -> Self { none }
+}
+
+fn unlimited<T: Reading>(path: Str) -> List<Number> fails Unreadable {
+  if T.numbers(path).first_where(number => number.is_limited) is some(limited) {
+    fail Unreadable { field: limited.guard.field, reason: :not_one_value }
+  }
+
+  []
+}
+
+// The rest hold no numbers. There's no block for every other type, since that would pass over the
+// rules of a record whose fields are private.
+every variant of Nothing is Reading {
+  fn numbers(_path: Str) -> List<Number> { [] }
+  fn sample(_path: Str, _floors: Floors) -> Self {
+    for case in Self { return case { for _ => never } }
+    panic("a variant has at least one case")
+  }
+}
+
+Bool is Reading {
+  fn numbers(_path: Str) -> List<Number> { [] }
+  fn sample(_path: Str, _floors: Floors) -> Bool { false }
+}
+
+Text is Reading {
+  fn numbers(_path: Str) -> List<Number> { [] }
+  fn sample(_path: Str, _floors: Floors) -> Text { "" }
+}
+
+Moment is Reading {
+  fn numbers(_path: Str) -> List<Number> { [] }
+  fn sample(_path: Str, _floors: Floors) -> Moment { Moment.epoch() }
+}
+
+Duration is Reading {
+  fn numbers(_path: Str) -> List<Number> { [] }
+  fn sample(_path: Str, _floors: Floors) -> Duration { 0s }
 }
 
 // A number with no floor can be anything, so it gets the least of all.
@@ -122,4 +195,9 @@ fn misread(rules: [Rule], unmet: type_parts.Unmet, path: Str) -> Unreadable {
 
 fn path_to(path: Str, name: Str) -> Text {
   if path.is_empty() or name.is_empty() { path + name } else { "{path}.{name}" }
+}
+
+// A tuple's parts have no names, so they go by position.
+fn path_to_part(path: Str, name: Str, index: Int) -> Text {
+  path_to(path, if name.is_empty() { "{index}" } else { name })
 }

@@ -2,8 +2,9 @@
 
 part of steplimits
 
-// Returns a guard for each field that has a limit, in the order that the fields are declared. If
-// several rules limit one side of a field, the strictest wins.
+// Returns a guard for each field that has a limit, in the order that the fields are declared. A
+// field of an inner record is named by its path, as in "pump.pressure". If several rules limit one
+// side of a field, the strictest wins.
 pub fn guards_of<R: Reading>() -> List<Guard> fails Unreadable {
   limited = R.numbers("").filter(number => number.is_limited)
   confirm<R>(limited)
@@ -14,15 +15,19 @@ pub fn guards_of<R: Reading>() -> List<Guard> fails Unreadable {
 // `field` is empty if the rule is about the record as a whole.
 pub data Unreadable { field: Text, reason: UnreadableReason }
 
-// `not_a_limit` has the rule as it's written. `misread` means that the record itself disagrees with
-// the limits that were read from it.
-pub type UnreadableReason = not_a_limit(Text) | misread
+pub type UnreadableReason =
+  | not_a_limit(Text)  // This has the rule as it's written.
+  | not_one_value      // The limit is on an optional number, or on the items of a list.
+  | holds_itself       // The record is recursive, so it has no fixed set of fields.
+  | misread            // The record itself disagrees with the limits that were read from it.
 
 Unreadable is Shown {
   fn text(self) -> Text {
     place = if @field.is_empty() { "" } else { "{@field}: " }
     match @reason {
       :not_a_limit(rule) => "{place}`{rule}` isn't a plain limit on one number"
+      :not_one_value => "{place}a limit inside an optional or a list can't be packed"
+      :holds_itself => "{place}a record that holds its own type can't be packed"
       :misread => "{place}its limits can't be read exactly, so write them out as numbers"
     }
   }

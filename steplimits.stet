@@ -5,7 +5,7 @@ pub module
 part fields, rules
 
 import half { F16 }
-import type_parts { End, Rule }
+import type_parts { End, Nothing, Optional, Rule }
 import ./rounding { round_down, round_up, widen }
 
 must not panic

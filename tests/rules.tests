@@ -139,3 +139,57 @@ data Tight { coolant: F64, flow: F64 } where coolant < 81.5, 2.1 <= flow <= 2.10
 test "a declared range that would vanish is refused by name" {
   expect rounded<Tight>() fails steplimits.Refusal { field: "flow", reason: :range_vanishes }
 }
+
+type Celsius = F64 where it > -273.15
+type Hot = Celsius where it >= 50
+type Bar = distinct F32 where it <= 3.8
+data Pump { pressure: Bar, oil: Celsius } where oil < 120
+data Plant { coolant: Hot, pump: Pump, spare: Box<Bar>, pair: (F64, Hot) } where coolant < 81.5
+
+test "limits are gathered from fields' types and inner records" {
+  expect rounded<Plant>() == [
+    "coolant 50 81.4375",
+    "pump.pressure -Infinity 3.798828125",
+    "pump.oil -273 119.9375",
+    "spare -Infinity 3.798828125",
+    "pair.1 50 Infinity",
+  ]
+}
+
+type Misleading = F64 where it < narrow_over
+data Inner { level: Misleading }
+data Outer { inner: Inner }
+
+test "an inner field is refused by its whole path" {
+  expect guards_of<Outer>() fails Unreadable { field: "inner.level", reason: :misread }
+  expect guards_of<(Pump, Related)>() fails Unreadable { field: "1", reason: :not_a_limit(_) }
+}
+
+type Mode = idle | running
+
+data Logged {
+  at: Moment,
+  took: Duration,
+  by: Text,
+  mode: Mode,
+  is_manual: Bool,
+  humidity: F64?,
+  tags: List<Text>,
+  level: F64,
+} where level >= 0
+
+test "fields with no rules are passed over" { expect rounded<Logged>() == ["level 0 Infinity"] }
+
+data Named { name: Text } where name.size < 10
+data Timed { took: Duration } where took < 5s
+data Maybe { oil: Celsius? }
+data Series { pumps: List<Pump> }
+data Chain { level: F64, rest: List<Chain> }
+
+test "no rule is left out silently" {
+  expect guards_of<Named>() fails Unreadable { field: "name", reason: :not_a_limit(_) }
+  expect guards_of<Timed>() fails Unreadable { field: "took", reason: :not_a_limit(_) }
+  expect guards_of<Maybe>() fails Unreadable { field: "oil", reason: :not_one_value }
+  expect guards_of<Series>() fails Unreadable { field: "pumps.pressure", reason: :not_one_value }
+  expect guards_of<Chain>() fails Unreadable { reason: :holds_itself, .. }
+}

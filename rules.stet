@@ -89,14 +89,7 @@ fn confirm<R: Reading>(limited: [Number]) fails Unreadable {
   table = Table.of(limited.map(number => number.guard)) catch _ { return }
 
   var floors = Floors()
-  for i, number in limited {
-    floors[number.guard.field] = if number.is_float() {
-      Limit { value: widen(table.ranges[i].low) }
-    } else {
-      number.guard.low
-    }
-  }
-
+  for i, number in limited { floors[number.guard.field] = number.floor(table.ranges[i]) }
   _ = R.sample("", floors)
   for i, number in limited {
     if not number.is_float() { continue }
@@ -110,6 +103,15 @@ fn confirm<R: Reading>(limited: [Number]) fails Unreadable {
     if not is_exact { fail Unreadable { field, reason: :misread } }
   }
 }
+
+// Where a number's samples start. Only a float can hold its rounded limit exactly, and the others'
+// own limits may have lost digits as F64s if they're far below what a table holds.
+fn Number.floor(self, range: Range) -> Limit {
+  if @is_float() { return Limit { value: widen(range.low) } }
+  if @guard.low.value < least_finite { Limit { value: least_finite } } else { @guard.low }
+}
+
+const least_finite = -65_504.0
 
 fn Number.is_float(self) -> Bool { @kind is :f64 | :f32 }
 

@@ -193,3 +193,7 @@ test "no rule is left out silently" {
   expect guards_of<Series>() fails Unreadable { field: "pumps.pressure", reason: :not_one_value }
   expect guards_of<Chain>() fails Unreadable { reason: :holds_itself, .. }
 }
+
+data Vast { n: Int } where n > -1_000_000_000_000_000_000
+
+test "a whole limit that no F64 holds exactly" { expect rounded<Vast>() == ["n -65504 Infinity"] }

@@ -20,7 +20,7 @@ internal type Floors = Map<Text, Limit>
 // `is_limited` says whether any rule has been applied to it.
 internal type Number { guard: Guard, kind: Kind, is_limited: Bool = false }
 
-type Kind = f64 | f32 | whole
+type Kind = f64 | f32 | whole | decimal(Int)  // A Decimal has its number of places.
 
 F64 is Reading {
   fn numbers(path: Str) -> List<Number> { [Number { guard: Guard { field: path }, kind: :f64 }] }
@@ -95,6 +95,19 @@ i128 is Reading {
 fn whole(path: Str, low: F64 = -F64.infinity(), high: F64 = F64.infinity()) -> List<Number> {
   guard = Guard { field: path, low: Limit { value: low }, high: Limit { value: high } }
   [Number { guard, kind: :whole }]
+}
+
+every Decimal is Reading {
+  fn numbers(path: Str) -> List<Number> {
+    [Number { guard: Guard { field: path }, kind: :decimal(Self.places) }]
+  }
+
+  fn sample(path: Str, floors: Floors) -> Self fails Unreadable {
+    floor = floors.get(path) else return Self.units(0)
+    nearest = Self.from_float(floor.value, :ceiling)
+    least = if floor.is_open { nearest?.checked_add(Self.units(1)) } else { nearest }
+    least else fail Unreadable { field: path, reason: :misread }
+  }
 }
 
 every record of Reading is Reading {

@@ -19,6 +19,7 @@ pub type UnreadableReason =
   | not_a_limit(Text)  // This has the rule as it's written.
   | not_one_value      // The limit is on an optional number, or on the items of a list.
   | holds_itself       // The record is recursive, so it has no fixed set of fields.
+  | too_many_places    // The limit is on a Decimal with more than 11 places.
   | misread            // The record itself disagrees with the limits that were read from it.
 
 Unreadable is Shown {
@@ -28,10 +29,15 @@ Unreadable is Shown {
       :not_a_limit(rule) => "{place}`{rule}` isn't a plain limit on one number"
       :not_one_value => "{place}a limit inside an optional or a list can't be packed"
       :holds_itself => "{place}a record that holds its own type can't be packed"
+      :too_many_places => "{place}a limited Decimal can have at most {max_places} places"
       :misread => "{place}its limits can't be read exactly, so write them out as numbers"
     }
   }
 }
+
+// Limits and readings are compared as F64s. With more places than this, two Decimals on either side
+// of a 16-bit value could be the same F64.
+const max_places = 11
 
 // Narrows the number that a rule is about. `path` leads to the value whose type has the rule.
 fn apply(rule: Rule, path: Str, edit numbers: [Number]) fails Unreadable {
@@ -39,6 +45,9 @@ fn apply(rule: Rule, path: Str, edit numbers: [Number]) fails Unreadable {
   range = rule.range else fail refusal
   if range.unit is not :number { fail refusal }
   edit number = numbers.first_where(each => each.guard.field == refusal.field) else fail refusal
+  if number.kind is :decimal(places) and places > max_places {
+    fail Unreadable { field: refusal.field, reason: :too_many_places }
+  }
 
   if range.low is some(end) {
     number.guard.raise_low(limit_at(end, number.kind) else fail refusal)

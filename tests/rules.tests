@@ -197,3 +197,23 @@ test "no rule is left out silently" {
 data Vast { n: Int } where n > -1_000_000_000_000_000_000
 
 test "a whole limit that no F64 holds exactly" { expect rounded<Vast>() == ["n -65504 Infinity"] }
+
+type Tenths = Decimal(1)
+type Ph = Decimal(2) where 6.5 < it < 8.25
+type Fine = Decimal(11)
+type TooFine = Decimal(12)
+
+data Water { ph: Ph, flow: Tenths, spare: Tenths, dose: Fine, drift: Tenths, trace: TooFine }
+  where 2.1 <= flow < 2.2, dose <= 0.49999999999, drift > -900_000_000_000_000_000.1
+
+data Assay { trace: TooFine } where trace < 1
+
+test "Decimals" {
+  expect rounded<Water>() == [
+    "ph 6.50390625 8.2421875",
+    "flow 2.1015625 2.19921875",
+    "dose -Infinity 0.499755859375",
+    "drift -65504 Infinity",
+  ]
+  expect guards_of<Assay>() fails Unreadable { field: "trace", reason: :too_many_places }
+}

@@ -103,7 +103,7 @@ fn confirm<R: Reading>(limited: [Number]) fails Unreadable {
   for i, number in limited {
     if not number.is_float() { continue }
     field = number.guard.field
-    (low, high) = (widen(table.ranges[i].low), widen(table.ranges[i].high))
+    (low, high) = (widen(table.ranges[i].low()), widen(table.ranges[i].high()))
     below = round_down(Limit { value: low, is_open: true })
     above = round_up(Limit { value: high, is_open: true })
     is_exact = allows<R>(floors, field, high)
@@ -116,7 +116,7 @@ fn confirm<R: Reading>(limited: [Number]) fails Unreadable {
 // Where a number's samples start. Only a float can hold its rounded limit exactly, and the others'
 // own limits may have lost digits as F64s if they're far below what a table holds.
 fn Number.floor(self, range: Range) -> Limit {
-  if @is_float() { return Limit { value: widen(range.low) } }
+  if @is_float() { return Limit { value: widen(range.low()) } }
   if @guard.low.value < least_finite { Limit { value: least_finite } } else { @guard.low }
 }
 

@@ -4,7 +4,7 @@ pub module
 
 part fields, rules
 
-import half { F16 }
+import half { F16, F16Pair }
 import type_parts { End, Nothing, Optional, Rule }
 import ./rounding { round_down, round_up, widen }
 
@@ -28,14 +28,30 @@ pub fn Guard.accepts(self, x: F64) -> Bool {
   @low.floors(x) and @high.caps(x)
 }
 
-// A guard's limits as 16-bit floats. Both ends are included.
-pub data Range { low: F16, high: F16 }
+// A guard's limits as 16-bit floats. Both ends are included. They share one word, since a loop over
+// records with two fields isn't vectorized.
+pub type Range { bits: u32 }
 
-pub fn Range.accepts(self, x: F64) -> Bool { widen(@low) <= x <= widen(@high) }
+Range is Equal
+
+fn Range.of(low: F16, high: F16) -> Range {
+  claim result.low() == low and result.high() == high
+
+  Range { bits: F16Pair.of(low, high).bits() }
+}
+
+pub inline fn Range.low(self) -> F16 { F16Pair.from_bits(@bits).first() }
+pub inline fn Range.high(self) -> F16 { F16Pair.from_bits(@bits).second() }
+
+pub inline fn Range.accepts(self, x: F64) -> Bool {
+  claim result == (widen(@low()) <= x <= widen(@high()))
+
+  (widen(@low()) <= x) & (x <= widen(@high()))
+}
 
 // A range that holds only an infinity has vanished too, since no real reading could pass.
 fn Range.has_vanished(self) -> Bool {
-  (low, high) = (widen(@low), widen(@high))
+  (low, high) = (widen(@low()), widen(@high()))
   not (low <= high and low < F64.infinity() and high > -F64.infinity())
 }
 
@@ -88,7 +104,7 @@ fn Guard.rounded(self) -> Range fails Refusal {
   }
 
   if round_up(@low) is some(low) and round_down(@high) is some(high) {
-    range = Range { low, high }
+    range = Range.of(low, high)
     if not range.has_vanished() { return range }
   }
 
@@ -103,7 +119,9 @@ pub type Verdict = accepted | outside(Size) | wrong_size
 pub fn Table.accepts(self, reading: [F64]) -> Bool {
   claim result == (reading.size == @ranges.size and every i, x in reading { @ranges[i].accepts(x) })
 
-  @check(reading) is :accepted
+  if reading.size != @ranges.size { return false }
+  if reading.size >= vector_threshold { return accepts_all(@ranges, reading) }
+  first_outside(@ranges, reading) is none
 }
 
 // Checks a reading as `accepts` does, and says why if it's rejected.
@@ -120,11 +138,35 @@ pub fn Table.check(self, reading: [F64]) -> Verdict {
   }
 
   if reading.size != @ranges.size { return :wrong_size }
+  if reading.size >= vector_threshold and accepts_all(@ranges, reading) { return :accepted }
+  if first_outside(@ranges, reading) is some(at) { :outside(at) } else { :accepted }
+}
+
+// With fewer guards than this, calling the vector code costs more than it saves.
+const vector_threshold = 4
+
+// This never stops early, so that it can be vectorized.
+simd fn accepts_all(ranges: [Range], reading: [F64]) -> Bool {
+  require ranges.size == reading.size
+
+  var misses = u64(0)
   for i, x in reading {
-    if not @ranges[i].accepts(x) { return :outside(i) }
+    invariant (misses == 0) == every j in 0..i { ranges[j].accepts(reading[j]) }
+
+    misses |= u64(not ranges[i].accepts(x))
   }
 
-  :accepted
+  misses == 0
+}
+
+inline fn first_outside(ranges: [Range], reading: [F64]) -> Size? {
+  require ranges.size == reading.size
+
+  for i, x in reading {
+    if not ranges[i].accepts(x) { return i }
+  }
+
+  none
 }
 
 // Words that no table packs to. `empty_range` has the position of the first guard that has a NaN
@@ -145,12 +187,12 @@ Damaged is Shown {
 pub fn Table.pack(self) -> List<u16> {
   claim result.size == 2 * @ranges.size
   claim every i, range in @ranges {
-    result[2 * i] == range.low.bits() and result[2 * i + 1] == range.high.bits()
+    result[2 * i] == range.low().bits() and result[2 * i + 1] == range.high().bits()
   }
 
   List.filled_by(2 * @ranges.size, i => {
     range = @ranges[i / 2]
-    if i % 2 == 0 { range.low.bits() } else { range.high.bits() }
+    if i % 2 == 0 { range.low().bits() } else { range.high().bits() }
   })
 }
 
@@ -172,7 +214,7 @@ pub fn Table.unpack(words: [u16]) -> Table fails Damaged {
 fn range_in(words: [u16], position: Size) -> Range {
   require 2 * position + 1 < words.size
 
-  Range { low: F16.from_bits(words[2 * position]), high: F16.from_bits(words[2 * position + 1]) }
+  Range.of(F16.from_bits(words[2 * position]), F16.from_bits(words[2 * position + 1]))
 }
 
 // Whether the guard accepts some finite 16-bit number.

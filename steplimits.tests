@@ -3,7 +3,7 @@ fn between(field: Str, low: F64, high: F64) -> Guard {
 }
 
 fn ends(table: Table) -> List<(F64, F64)> {
-  table.ranges.map(range => (widen(range.low), widen(range.high)))
+  table.ranges.map(range => (widen(range.low()), widen(range.high())))
 }
 
 fn runbook() -> List<Guard> {
@@ -109,4 +109,30 @@ test "limits that are already rounded don't move again" (guards: List<Guard>) {
 fn is_packable(guard: Guard) -> Bool {
   _ = Table.of([guard]) catch _ { return false }
   true
+}
+
+// Tries every place in tables that are shorter than a vector, fill some exactly or leave a tail.
+test "one bad value is found wherever it is" {
+  for size in 1..=70 {
+    table = Table.of(List.filled_by(size, i => between("x", F64(i), F64(i) + 0.5)))
+    good = List.filled_by(size, i => F64(i) + F64(i % 2) * 0.5)
+    expect table.accepts(good) and table.check(good) == :accepted
+    for at in 0..size {
+      for bad in [F64(at).nextafter(-1.0), (F64(at) + 0.5).nextafter(99.0), F64.nan()] {
+        var reading = copy good
+        reading[at] = bad
+        expect not table.accepts(reading) and table.check(reading) == :outside(at)
+      }
+    }
+  }
+}
+
+test "the check matches a plain version" (rows: List<(Guard, F64)>) {
+  usable = rows.filter(((guard, _)) => is_packable(guard))
+  table = Table.of(usable.map(((guard, _)) => guard))
+  reading = usable.map(((_, x)) => x)
+  inside = List.filled_by(reading.size, i => ends(table)[i].0 <= reading[i] <= ends(table)[i].1)
+  expect table.accepts(reading) == not inside.has(false)
+  expect table.check(reading)
+    == if inside.find(false) is some(at) { :outside(at) } else { :accepted }
 }

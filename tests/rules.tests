@@ -7,7 +7,7 @@ fn rounded<R: Reading>() -> List<Text> {
   table = Table.of(guards)
   List.filled_by(guards.size, i => {
     range = table.ranges[i]
-    "{guards[i].field} {F64(range.low.to_f32())} {F64(range.high.to_f32())}"
+    "{guards[i].field} {F64(range.low().to_f32())} {F64(range.high().to_f32())}"
   })
 }
 

@@ -104,9 +104,11 @@ every Decimal is Reading {
 
   fn sample(path: Str, floors: Floors) -> Self fails Unreadable {
     floor = floors.get(path) else return Self.units(0)
-    nearest = Self.from_float(floor.value, :ceiling)
-    least = if floor.is_open { nearest?.checked_add(Self.units(1)) } else { nearest }
-    least else fail Unreadable { field: path, reason: :misread }
+
+    // This goes through text, since an importer's build doesn't find `from_float` on Self.
+    units = floor.value.to_fixed(Self.places).replace(".", "").to_int()
+    least = units?.checked_add(Int(floor.is_open))
+    Self.units(least else fail Unreadable { field: path, reason: :misread })
   }
 }
 

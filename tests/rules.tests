@@ -1,3 +1,4 @@
+import half { F16 }
 import steplimits { Guard, Limit, Reading, Table, Unreadable, guards_of }
 import ./claimed { Claimed }
 
@@ -216,4 +217,15 @@ test "Decimals" {
     "drift -65504 Infinity",
   ]
   expect guards_of<Assay>() fails Unreadable { field: "trace", reason: :too_many_places }
+}
+
+type Vacuum = F32 where -0.3 < it < 1e-6
+
+test "the table and the type agree on every 16-bit value" {
+  table = Table.of(guards_of<(Vacuum, Hot)>())
+  for bits in 0..1 << 16 {
+    x = F16.from_bits(u16(bits)).to_f32()
+    expect table.accepts([x, 60.0]) == (Vacuum.of(x) is not none)
+    expect table.accepts([0.0, x]) == (Hot.of(x) is not none)
+  }
 }

@@ -19,6 +19,19 @@ pub data Guard {
   high: Limit = Limit { value: F64.infinity() },
 }
 
+// A guard prints as its rule would be written, as in "2.1 <= pressure <= 3.8".
+Guard is Shown {
+  fn text(self) -> Text {
+    low = if @low.floors(-F64.infinity()) { "" } else { "{@low.value} {comparison(@low)} " }
+    high = if @high.caps(F64.infinity()) { "" } else { " {comparison(@high)} {@high.value}" }
+    "{low}{@field}{high}"
+  }
+}
+
+fn comparison(limit: Limit) -> Str {
+  if limit.is_open { "<" } else { "<=" }
+}
+
 pub fn Guard.accepts(self, x: F64) -> Bool {
   claim result
     == (@low.value <= x <= @high.value

@@ -136,3 +136,7 @@ test "the check matches a plain version" (rows: List<(Guard, F64)>) {
   expect table.check(reading)
     == if inside.find(false) is some(at) { :outside(at) } else { :accepted }
 }
+
+test "a guard prints as a rule" {
+  expect runbook().map(guard => "{guard}") == ["coolant < 81.5", "2.1 <= pressure <= 3.8"]
+}

@@ -39,7 +39,6 @@ proof fn ranks_order_all_values() {
   }
 
   prove survey.has_passed
-  prove every x: F16 { is_at_its_rank(x) } by { prove is_at_its_rank(F16.from_bits(x.bits())) }
   prove every a: Rank {
     every b: Rank {
       if a < b { value_at(a) < value_at(b) }

@@ -16,6 +16,7 @@
 - A NaN reading is always rejected. An infinite one is accepted on a side that has no limit.
 - A guard with a NaN for a limit is refused.
 - If several guards would vanish, the refusal names the first.
+- If a guard would vanish, `guards_of` still returns it with the others, and `Table.of` refuses it. But where no record can be built that obeys that guard, `guards_of` gives the refusal itself.
 - A limited integer field also gets its type's range if that's 8 or 16 bits wide, and a lower limit of 0 if it's unsigned.
 - On an integer field, `n < 10` is packed as `n <= 9`. The check only compares with limits, so it doesn't notice a fraction in such a field.
 - A limit is refused as `misread` if it's a named constant that the compiler reports a little off, and that would change the table. That takes an F32 constant, or an F64 one on an F32 field. Writing the number in the rule mends it.

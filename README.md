@@ -21,7 +21,7 @@ demo/main.stet is a longer example. Build it with `stet build demo/main.stet -o 
 
 | Call | What it does |
 |-|-|
-| `guards_of<R>()` | Returns a `Guard` for each limited field of R, in the fields' order. It fails with `Unreadable` if some rule can't be packed. You can also write Guards by hand. |
+| `guards_of<R>()` | Returns a `Guard` for each limited field of R, in the fields' order. It fails with `Unreadable` if some rule can't be packed, and with a `Refusal` if a range such as `3 <= flow <= 2` leaves no R to build. You can also write Guards by hand. |
 | `Table.of(guards)` | Rounds the limits into `table.ranges`. If a guard would be left with no finite number to accept, it fails with a `Refusal` that names the field. |
 | `table.accepts(reading)` | Checks a reading, which is one F64 for each guard, in the guards' order. |
 | `table.check(reading)` | Does the same, and returns `:accepted`, `:outside(position)` or `:wrong_size`. |
@@ -49,4 +49,4 @@ For any list of guards:
 
 The proofs take the value of a 16-bit pattern from the standard library, and rest on a survey of all 65,536 that the build runs. Tests compare the rounding with IEEE 754's definition, in every gap between two 16-bit values.
 
-Collecting the guards from a record is only tested, as is the refusal of rules that aren't limits. It's also checked on every call whose guards make a table: the record itself has to accept both packed ends of each float field, and reject the 16-bit values just beyond them.
+Collecting the guards from a record is only tested, as is the refusal of rules that aren't limits. It's also checked on every call: the record itself has to accept both packed ends of each float field whose range doesn't vanish, and reject the 16-bit values just beyond them.

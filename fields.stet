@@ -24,12 +24,18 @@ type Kind = f64 | f32 | whole | decimal(Int)  // A Decimal has its number of pla
 
 F64 is Reading {
   fn numbers(path: Str) -> List<Number> { [Number { guard: Guard { field: path }, kind: :f64 }] }
-  fn sample(path: Str, floors: Floors) -> F64 { floor_at(path, floors) }
+  fn sample(path: Str, floors: Floors) -> F64 {
+    floor = floor_at(path, floors)
+    if is_open_at(path, floors) { floor.nextafter(F64.infinity()) } else { floor }
+  }
 }
 
 F32 is Reading {
   fn numbers(path: Str) -> List<Number> { [Number { guard: Guard { field: path }, kind: :f32 }] }
-  fn sample(path: Str, floors: Floors) -> F32 { F32(floor_at(path, floors)) }
+  fn sample(path: Str, floors: Floors) -> F32 {
+    floor = F32(floor_at(path, floors))
+    if is_open_at(path, floors) { floor.nextafter(F32.infinity()) } else { floor }
+  }
 }
 
 // A narrow integer's range is a limit too, so "duty: u8" with "duty <= 100" rejects -5. The far
@@ -202,6 +208,8 @@ Duration is Reading {
 
 // A number with no floor can be anything, so it gets the least of all.
 fn floor_at(path: Str, floors: Floors) -> F64 { floors.get(path)?.value else -F64.infinity() }
+
+fn is_open_at(path: Str, floors: Floors) -> Bool { floors.get(path)?.is_open else false }
 
 fn misread(rules: [Rule], unmet: type_parts.Unmet, path: Str) -> Unreadable {
   field = if rules.get(unmet.rule) is some(rule) { field_of(rule, path) } else { Text(path) }

@@ -5,7 +5,10 @@ part of steplimits
 // Returns a guard for each field that has a limit, in the order that the fields are declared. A
 // field of an inner record is named by its path, as in "pump.pressure". If several rules limit one
 // side of a field, the strictest wins.
-pub fn guards_of<R: Reading>() -> List<Guard> fails Unreadable {
+//
+// A guard that would vanish is left for `Table.of` to refuse, unless no R can be built that obeys
+// it. The other guards couldn't be confirmed then, so this fails with that Refusal itself.
+pub fn guards_of<R: Reading>() -> List<Guard> fails Unreadable | Refusal {
   limited = R.numbers("").filter(number => number.is_limited)
   confirm<R>(limited)
   limited.map(number => number.guard)
@@ -93,17 +96,21 @@ fn limit_at(end: End, kind: Kind) -> Limit? {
 //
 // A constant's text can differ from its value. That of "const x: F32 = 0.50000001" is "0.50000001",
 // even where it limits an F64, and that of an F32 sum is worked out as an F64.
-fn confirm<R: Reading>(limited: [Number]) fails Unreadable {
-  // If there's no table, there's nothing to confirm, and `Table.of` will tell the caller why.
-  table = Table.of(limited.map(number => number.guard)) catch _ { return }
+fn confirm<R: Reading>(limited: [Number]) fails Unreadable | Refusal {
+  floors = Map.of(limited, number => (number.guard.field, number.floor()))
+  _ = R.sample("", floors) catch problem {
+    if limited.any(number => number.guard.field == problem.field and number.range() is none) {
+      _ = Table.of(limited.map(number => number.guard))  // This fails for the first that vanishes.
+    }
 
-  var floors = Floors()
-  for i, number in limited { floors[number.guard.field] = number.floor(table.ranges[i]) }
-  _ = R.sample("", floors)
-  for i, number in limited {
+    fail problem
+  }
+
+  for number in limited {
     if not number.is_float() { continue }
+    range = number.range() else continue
     field = number.guard.field
-    (low, high) = (widen(table.ranges[i].low()), widen(table.ranges[i].high()))
+    (low, high) = (widen(range.low()), widen(range.high()))
     below = round_down(Limit { value: low, is_open: true })
     above = round_up(Limit { value: high, is_open: true })
     is_exact = allows<R>(floors, field, high)
@@ -113,11 +120,20 @@ fn confirm<R: Reading>(limited: [Number]) fails Unreadable {
   }
 }
 
+// The number's rounded limits, or none if they vanish.
+fn Number.range(self) -> Range? {
+  @guard.rounded() catch _ { none }
+}
+
 // Where a number's samples start. Only a float can hold its rounded limit exactly, and the others'
 // own limits may have lost digits as F64s if they're far below what a table holds.
-fn Number.floor(self, range: Range) -> Limit {
-  if @is_float() { return Limit { value: widen(range.low()) } }
-  if @guard.low.value < least_finite { Limit { value: least_finite } } else { @guard.low }
+fn Number.floor(self) -> Limit {
+  if @is_float() {
+    return if @range() is some(range) { Limit { value: widen(range.low()) } } else { @guard.low }
+  }
+
+  start = min(least_finite, @guard.high.value - 1.0)
+  if @guard.low.value < start { Limit { value: start } } else { @guard.low }
 }
 
 const least_finite = -65_504.0

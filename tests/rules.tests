@@ -1,5 +1,5 @@
 import half { F16 }
-import steplimits { Guard, Limit, Reading, Table, Unreadable, guards_of }
+import steplimits { Guard, Limit, Reading, Refusal, Table, Unreadable, guards_of }
 import ./claimed { Claimed }
 
 // Each guard's field, with its limits once they're rounded.
@@ -138,7 +138,55 @@ test "a claim is refused, since it doesn't give its range" {
 data Tight { coolant: F64, flow: F64 } where coolant < 81.5, 2.1 <= flow <= 2.101
 
 test "a declared range that would vanish is refused by name" {
-  expect rounded<Tight>() fails steplimits.Refusal { field: "flow", reason: :range_vanishes }
+  expect rounded<Tight>() fails Refusal { field: "flow", reason: :range_vanishes }
+}
+
+data Step { level: F32, flow: F64 } where level < difference, 2.1 <= flow <= 2.101
+
+test "a guard that vanishes doesn't excuse the others from being confirmed" {
+  expect guards_of<Step>() fails Unreadable { field: "level", reason: :misread }
+}
+
+// Each of these has values, but no finite 16-bit one.
+type Sliver = F64 where 2.1 < it < 2.101
+type NarrowSliver = F32 where 2.1 < it < 2.101
+type Boiling = F64 where it >= 70_000
+type Frigid = F32 where it < -70_000
+type Odd = Int where it == 2049
+type Racing = u32 where it > 70_000
+type Sunken = i32 where it < -70_000
+type Overdrawn = Tenths where it < -70_000.5
+
+fn expect_confirmed_beside<V: Reading>() {
+  guards = guards_of<(V, Cooling)>()
+  expect Table.of(guards) fails Refusal { field: "0", reason: :range_vanishes }
+  expect Table.of(guards[1..]).pack() == Table.of(guards_of<Cooling>()).pack()
+
+  expect guards_of<(V, TooHigh)>() fails Unreadable { field: "1.b", reason: :misread }
+  expect guards_of<(TooLow, V)>() fails Unreadable { field: "0.b", reason: :misread }
+  expect guards_of<(V, NotLowEnough, V)>() fails Unreadable { field: "1.b", reason: :misread }
+}
+
+test "the other guards are confirmed and returned, however one vanishes" {
+  expect_confirmed_beside<Sliver>()
+  expect_confirmed_beside<NarrowSliver>()
+  expect_confirmed_beside<Boiling>()
+  expect_confirmed_beside<Frigid>()
+  expect_confirmed_beside<Odd>()
+  expect_confirmed_beside<Racing>()
+  expect_confirmed_beside<Sunken>()
+  expect_confirmed_beside<Overdrawn>()
+}
+
+const not_a_number = 0.0 / 0.0
+
+data Reversed { level: F32, flow: F64 } where 3.8 <= flow <= 2.1, level < difference
+data Undefined { level: F32, flow: F64 } where flow < not_a_number, level < difference
+
+test "no guard is returned if a vanished one leaves no record to confirm it against" {
+  expect guards_of<Reversed>() fails Refusal { field: "flow", reason: :range_vanishes }
+  expect guards_of<Undefined>() fails Refusal { field: "flow", reason: :limit_is_nan }
+  expect guards_of<(Sliver, Reversed)>() fails Refusal { field: "0", reason: :range_vanishes }
 }
 
 type Celsius = F64 where it > -273.15

@@ -49,4 +49,4 @@ For any list of guards:
 
 The proofs take the value of a 16-bit pattern from the standard library, and rest on a survey of all 65,536 that the build runs. Tests compare the rounding with IEEE 754's definition, in every gap between two 16-bit values.
 
-Collecting the guards from a record is only tested, as is the refusal of rules that aren't limits. It's also checked on every call: the record itself has to accept both packed ends of each float field whose range doesn't vanish, and reject the 16-bit values just beyond them.
+Collecting the guards from a record is only tested, as is the refusal of rules that aren't limits. It's also checked on every call: the record itself has to agree with each float field's guard about the 16-bit values on both sides of its limits. It's proved that those four values are enough to show any difference that would change a table.

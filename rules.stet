@@ -91,8 +91,8 @@ fn limit_at(end: End, kind: Kind) -> Limit? {
   Limit { value, is_open: end.is_open }
 }
 
-// Tries the rounded limits on the record itself, which has to accept both ends of each float's
-// range and reject the 16-bit values just beyond them.
+// Tries the guards on the record itself, which has to agree with each float's guard about the
+// 16-bit values on both sides of its limits.
 //
 // A constant's text can differ from its value. That of "const x: F32 = 0.50000001" is "0.50000001",
 // even where it limits an F64, and that of an F32 sum is worked out as an F64.
@@ -108,17 +108,34 @@ fn confirm<R: Reading>(limited: [Number]) fails Unreadable | Refusal {
 
   for number in limited {
     if not number.is_float() { continue }
-    range = number.range() else continue
-    field = number.guard.field
-    (low, high) = (widen(range.low()), widen(range.high()))
-    below = round_down(Limit { value: low, is_open: true })
-    above = round_up(Limit { value: high, is_open: true })
-    is_exact = allows<R>(floors, field, high)
-      and not (below is some(x) and allows<R>(floors, field, widen(x)))
-      and not (above is some(y) and allows<R>(floors, field, widen(y)))
-    if not is_exact { fail Unreadable { field, reason: :misread } }
+    guard = number.guard
+    if guard.edges().any(x => allows<R>(floors, guard.field, x) != guard.accepts(x)) {
+      fail Unreadable { field: guard.field, reason: :misread }
+    }
   }
 }
+
+// The 16-bit values on each side of each limit, which are enough to tell this guard from any that
+// would pack differently.
+fn Guard.edges(self) -> [F64; 4] {
+  claim every actual: Guard {
+    if has_room(self) and every x in result { actual.accepts(x) == @accepts(x) } {
+      every x: F16 { actual.accepts(widen(x)) == @accepts(widen(x)) }
+    }
+  }
+
+  below = Limit { value: @low.value, is_open: not @low.is_open }
+  above = Limit { value: @high.value, is_open: not @high.is_open }
+  [
+    or_nan(round_down(below)),
+    or_nan(round_up(@low)),
+    or_nan(round_down(@high)),
+    or_nan(round_up(above)),
+  ]
+}
+
+// A NaN stands in for a value beyond an infinity, since no guard accepts it.
+fn or_nan(x: F16?) -> F64 { x.map(value => widen(value)) else F64.nan() }
 
 // The number's rounded limits, or none if they vanish.
 fn Number.range(self) -> Range? {

@@ -178,6 +178,13 @@ test "the other guards are confirmed and returned, however one vanishes" {
   expect_confirmed_beside<Overdrawn>()
 }
 
+data Pinched { b: F64 } where narrow_over <= b <= 0.5001
+
+test "a guard that only vanishes by its constant's text is refused as misread" {
+  expect Pinched { b: 0.5 }.b == 0.5
+  expect guards_of<Pinched>() fails Unreadable { field: "b", reason: :misread }
+}
+
 const not_a_number = 0.0 / 0.0
 
 data Reversed { level: F32, flow: F64 } where 3.8 <= flow <= 2.1, level < difference

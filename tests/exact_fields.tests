@@ -1,0 +1,139 @@
+// Compares the limits that are collected from integer and Decimal fields with the types themselves.
+// `guards_of` only confirms a float's limits as it runs, so these tests are what checks the rest.
+import half { F16 }
+import steplimits { Guard, Limit, Reading, Table, Unreadable, guards_of }
+
+// This is past the largest 16-bit number, and past both ends of each 16-bit integer.
+const reach = 66_000
+
+// Tries each value from `-reach` to `reach` steps, where `per_one` steps make 1. `holds` says
+// whether R has the value at a step.
+fn expect_agreement<R: Reading>(holds: fn(Int) -> Bool, per_one: F64 = 1.0) {
+  [guard] = guards_of<R>() else panic("the type should have one guard")
+  table = Table.of([guard])
+  for step in -reach..=reach {
+    x = F64(step) / per_one
+    expect guard.accepts(x) == holds(step)
+    if table.accepts([x]) != holds(step) { expect holds(step) and not is_16_bit(x) }
+  }
+}
+
+fn is_16_bit(x: F64) -> Bool { F64(F16.from_f64(x).to_f32()) == x }
+
+// Each integer type is limited on one side at a time, so that the other side is the type's own.
+type SmallU8 = u8 where it < 100
+type LargeU8 = u8 where it > 200
+type SmallI8 = i8 where it < -100
+type LargeI8 = i8 where it > 100
+type SmallU16 = u16 where it <= 40_001
+type LargeU16 = u16 where it >= 40_001
+type SmallI16 = i16 where it <= -30_001
+type LargeI16 = i16 where it >= 30_001
+
+test "an 8-bit integer's guard holds just the values that the field can" {
+  expect_agreement<SmallU8>(n => SmallU8.of(n) is not none)
+  expect_agreement<LargeU8>(n => LargeU8.of(n) is not none)
+  expect_agreement<SmallI8>(n => SmallI8.of(n) is not none)
+  expect_agreement<LargeI8>(n => LargeI8.of(n) is not none)
+}
+
+test "a 16-bit integer's guard holds just the values that the field can" {
+  expect_agreement<SmallU16>(n => SmallU16.of(n) is not none)
+  expect_agreement<LargeU16>(n => LargeU16.of(n) is not none)
+  expect_agreement<SmallI16>(n => SmallI16.of(n) is not none)
+  expect_agreement<LargeI16>(n => LargeI16.of(n) is not none)
+}
+
+type SmallU32 = u32 where it < 60_001
+type LargeU32 = u32 where it > 60_001
+type SmallU64 = u64 where it < 60_001
+type LargeU64 = u64 where it > 60_001
+
+test "a wide unsigned integer's guard starts at 0" {
+  expect_agreement<SmallU32>(n => SmallU32.of(n) is not none)
+  expect_agreement<LargeU32>(n => LargeU32.of(n) is not none)
+  expect_agreement<SmallU64>(n => SmallU64.of(n) is not none)
+  expect_agreement<LargeU64>(n => LargeU64.of(n) is not none)
+}
+
+type SmallI32 = i32 where it < -60_001
+type LargeI32 = i32 where it > 60_001
+type SmallInt = Int where it < -60_001
+type LargeInt = Int where it > 60_001
+type SmallI128 = i128 where it < -60_001
+type LargeI128 = i128 where it > 60_001
+
+test "a wide signed integer's guard has only the limits that are declared" {
+  expect_agreement<SmallI32>(n => SmallI32.of(n) is not none)
+  expect_agreement<LargeI32>(n => LargeI32.of(n) is not none)
+  expect_agreement<SmallInt>(n => SmallInt.of(n) is not none)
+  expect_agreement<LargeInt>(n => LargeInt.of(n) is not none)
+  expect_agreement<SmallI128>(n => SmallI128.of(n) is not none)
+  expect_agreement<LargeI128>(n => LargeI128.of(n) is not none)
+}
+
+test "a wide integer's far ends aren't limits, since they'd reject good readings" {
+  above = guards_of<(LargeU32, LargeU64, LargeI32, LargeInt, LargeI128)>()
+  expect above.map(guard => guard.high) == List.filled(5, Limit { value: F64.infinity() })
+  below = guards_of<(SmallI32, SmallInt, SmallI128)>()
+  expect below.map(guard => guard.low) == List.filled(3, Limit { value: -F64.infinity() })
+}
+
+data Lowest { a: u8, b: i8, c: u16, d: i16, e: u32, f: u64 }
+  where a < 1, b < -127, c < 1, d < -32_767, e < 1, f < 1
+
+data Highest { a: u8, b: i8, c: u16, d: i16 } where a > 254, b > 126, c > 65_534, d > 32_766
+data Loose { a: u8, b: i8 } where -5 < a < 300, -200 < b < 200
+
+fn ends<R: Reading>() -> List<(F64, F64)> {
+  guards_of<R>().map(guard => (guard.low.value, guard.high.value))
+}
+
+test "a rule can reach the end of an integer's range, and can't widen it" {
+  expect ends<Lowest>() == [0.0, -128.0, 0.0, -32_768.0, 0.0, 0.0].map(x => (x, x))
+  expect ends<Highest>() == [255.0, 127.0, 65_535.0, 32_767.0].map(x => (x, x))
+  expect ends<Loose>() == [(0.0, 255.0), (-128.0, 127.0)]
+}
+
+data Unruled { a: u8, b: i8, c: u16, d: i16, e: u32, f: i32, g: u64, h: Int, i: i128 }
+
+test "an integer with no rule gets no guard" { expect guards_of<Unruled>() == [] }
+
+const idle_rpm = 800
+const margin: u8 = 200
+
+type Repeated = Int where 1 < it and 3 < it and it < 20 and it <= 20
+type Summed = Int where idle_rpm / 3 <= it < margin + 100
+type Exactly = i16 where it == -7
+
+test "however an integer's limits are spelled" {
+  expect_agreement<Repeated>(n => Repeated.of(n) is not none)
+  expect_agreement<Summed>(n => Summed.of(n) is not none)
+  expect_agreement<Exactly>(n => Exactly.of(n) is not none)
+}
+
+type Hundredths = Decimal(2)
+type Open = Hundredths where -2.5 < it < 8.25
+type Closed = Hundredths where -2.5 <= it <= 8.25
+type WholeEnds = Hundredths where -3 < it < 600
+
+const neutral: Hundredths = 7.1
+
+type Acid = Hundredths where it < neutral
+
+test "a Decimal's guard holds just the values that the field can" {
+  expect_agreement<Open>(n => Open.of(Hundredths.units(n)) is not none, per_one: 100.0)
+  expect_agreement<Closed>(n => Closed.of(Hundredths.units(n)) is not none, per_one: 100.0)
+  expect_agreement<WholeEnds>(n => WholeEnds.of(Hundredths.units(n)) is not none, per_one: 100.0)
+  expect_agreement<Acid>(n => Acid.of(Hundredths.units(n)) is not none, per_one: 100.0)
+}
+
+const shifted = neutral - 6.6
+
+data Computed { ph: Hundredths } where ph < shifted
+data NoValue { ph: Hundredths } where 2.1 < ph < 2.11
+
+test "a Decimal's limit that can't be relied on is refused" {
+  expect guards_of<Computed>() fails Unreadable { reason: :not_a_limit("ph < shifted"), .. }
+  expect guards_of<NoValue>() fails Unreadable { field: "ph", reason: :misread }
+}

@@ -1,0 +1,31 @@
+#!/bin/sh
+# Uses the package as another project does, since code can compile here and not for an importer.
+# It starts in the package's folder.
+set -eu
+
+package=$PWD
+importer=$(mktemp -d)
+trap 'rm -rf "$importer"' EXIT
+cd "$importer"
+stet new . tool empty
+stet add "$package" ops/steplimits
+
+# README.md's example is its only indented block. It has to pass a release, and do what its
+# comments say.
+sed -n 's/^    //p' "$package/README.md" > src/main.stet
+words=$(sed -n 's|^const words = .*  // ||p' src/main.stet)
+cat > src/main.tests <<END
+test "the words are those in README.md's comment" { expect words == $words }
+END
+
+stet release -o out/example
+out/example > printed
+printf '%s\n' 'true' 'needs coolant < 81.5' | diff - printed
+
+# Generic code is only compiled for the types that are used, and tests/ uses every type of field.
+mkdir tests
+for file in "$package"/tests/*; do
+  sed 's|^import steplimits|import ops/steplimits|' "$file" > "tests/${file##*/}"
+done
+
+stet test

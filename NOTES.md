@@ -20,4 +20,4 @@
 - A limited integer field also gets its type's range if that's 8 or 16 bits wide, and a lower limit of 0 if it's unsigned.
 - On an integer field, `n < 10` is packed as `n <= 9`. The check only compares with limits, so it doesn't notice a fraction in such a field.
 - A limit is refused as `misread` if it's a named constant that the compiler reports a little off, and that would change the table. That takes an F32 constant, or an F64 one on an F32 field. Writing the number in the rule mends it.
-- A record that holds its own type is refused.
+- A record or a distinct type that holds its own type is refused.

@@ -143,6 +143,8 @@ every record of Reading is Reading {
 // A refined or distinct type, a Box or a Frozen adds its own rules to those of the type inside.
 every wrapper of Reading is Reading {
   fn numbers(path: Str) -> List<Number> fails Unreadable {
+    if Self.facts.nests { fail Unreadable { field: path, reason: :holds_itself } }
+
     var found = List<Number>()
     for _<F> in Self { found.append(F.numbers(path)) }
     for rule in Self.facts.rules { apply(rule, path, edit found) }

@@ -250,6 +250,13 @@ test "no rule is left out silently" {
   expect guards_of<Chain>() fails Unreadable { reason: :holds_itself, .. }
 }
 
+type Nest = distinct List<Nest>
+data Roost { nest: Nest }
+
+test "a distinct type that holds itself is refused too" {
+  expect guards_of<Roost>() fails Unreadable { field: "nest", reason: :holds_itself }
+}
+
 data Vast { n: Int } where n > -1_000_000_000_000_000_000
 
 test "a whole limit that no F64 holds exactly" { expect rounded<Vast>() == ["n -65504 Infinity"] }

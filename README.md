@@ -37,7 +37,7 @@ A check takes about 10 ns for a few guards, and 1.5 ns a guard for a large table
 - Rules on a field's type count too, as in `type Celsius = F64 where it > -273.15`, and so do those of an inner record, whose fields are named like `pump.pressure`.
 - A field with no rule gets no guard. Besides numbers, it can be a Text, a Bool, a Moment, a Duration, a variant whose cases hold nothing, an optional or a List.
 - Any other rule is refused, such as `inlet < outlet`, a claim, or a limit on a text's size, a Duration or a list's items.
-- A record with private fields needs the line `pub R is steplimits.Reading { may read, build }`.
+- A record with private fields needs the line `pub R is steplimits.Reading { may read, build }`. It's refused if that line skips a field, whose type might have rules.
 
 ## What's proved
 For any list of guards:

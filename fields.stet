@@ -121,6 +121,9 @@ every Decimal is Reading {
 every record of Reading is Reading {
   fn numbers(path: Str) -> List<Number> fails Unreadable {
     if Self.facts.nests { fail Unreadable { field: path, reason: :holds_itself } }
+    if Self.facts.skipped.first() is some(name) {
+      fail Unreadable { field: path_to(path, name), reason: :skipped }
+    }
 
     var found = List<Number>()
     for part<F> in Self {

@@ -20,10 +20,11 @@ pub data Unreadable { field: Text, reason: UnreadableReason }
 
 pub type UnreadableReason =
   | not_a_limit(Text)  // This has the rule as it's written.
-  | not_one_value      // The limit is on an optional number, or on the items of a list.
-  | holds_itself       // The record is recursive, so it has no fixed set of fields.
-  | too_many_places    // The limit is on a Decimal with more than 11 places.
-  | misread            // The record itself disagrees with the limits that were read from it.
+  | not_one_value  // The limit is on an optional number, or on the items of a list.
+  | holds_itself  // The record is recursive, so it has no fixed set of fields.
+  | too_many_places  // The limit is on a Decimal with more than 11 places.
+  | misread  // The record itself disagrees with the limits that were read from it.
+  | skipped  // The record's line for Reading skips the field, which hides its type's rules.
 
 Unreadable is Shown {
   fn text(self) -> Text {
@@ -34,6 +35,7 @@ Unreadable is Shown {
       :holds_itself => "{place}a record that holds its own type can't be packed"
       :too_many_places => "{place}a limited Decimal can have at most {max_places} places"
       :misread => "{place}its limits can't be read exactly, so write them out as numbers"
+      :skipped => "{place}a skipped field may have limits that can't be seen"
     }
   }
 }

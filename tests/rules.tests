@@ -1,6 +1,7 @@
 import half { F16 }
 import steplimits { Guard, Limit, Reading, Refusal, Table, Unreadable, guards_of }
 import ./claimed { Claimed }
+import ./lent { Lent, Withheld }
 
 // Each guard's field, with its limits once they're rounded.
 fn rounded<R: Reading>() -> List<Text> {
@@ -248,6 +249,15 @@ test "no rule is left out silently" {
   expect guards_of<Maybe>() fails Unreadable { field: "oil", reason: :not_one_value }
   expect guards_of<Series>() fails Unreadable { field: "pumps.pressure", reason: :not_one_value }
   expect guards_of<Chain>() fails Unreadable { reason: :holds_itself, .. }
+}
+
+test "the rules on private fields and their private types are collected" {
+  expect rounded<Lent>() == ["coolant -Infinity 81.4375", "flow 2 Infinity"]
+}
+
+test "a skipped field is refused, since its type's rules can't be seen" {
+  expect guards_of<Withheld>() fails Unreadable { field: "coolant", reason: :skipped }
+  expect guards_of<(Pump, Withheld?)>() fails Unreadable { field: "1.coolant", reason: :skipped }
 }
 
 type Nest = distinct List<Nest>

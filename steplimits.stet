@@ -90,8 +90,13 @@ Refusal is Shown {
 // no number to accept.
 pub fn Table.of(guards: [Guard]) -> Table fails Refusal {
   claim fails == any guard in guards { not has_room(guard) }
-  claim if fails Refusal { field, .. } {
-    any guard in guards { guard.field == field and not has_room(guard) }
+  claim if fails Refusal { field, reason } {
+    any i, guard in guards {
+      guard.field == field
+        and not has_room(guard)
+        and (reason is :limit_is_nan) == has_nan(guard)
+        and every j in 0..i { has_room(guards[j]) }
+    }
   }
 
   claim if succeeds {
@@ -107,7 +112,10 @@ pub fn Table.of(guards: [Guard]) -> Table fails Refusal {
 
 fn Guard.rounded(self) -> Range fails Refusal {
   claim fails == not has_room(self)
-  claim if fails Refusal { field, .. } { field == @field }
+  claim if fails Refusal { field, reason } {
+    field == @field and (reason is :limit_is_nan) == has_nan(self)
+  }
+
   claim if succeeds {
     is_safe(result, self) and is_nearest(result, self) and not result.has_vanished()
   }
@@ -213,6 +221,13 @@ pub fn Table.pack(self) -> List<u16> {
 pub fn Table.unpack(words: [u16]) -> Table fails Damaged {
   claim fails
     == (words.size % 2 != 0 or any i in 0..words.size / 2 { range_in(words, i).has_vanished() })
+  claim (fails :odd_size) == (words.size % 2 != 0)
+  claim if fails :empty_range(at) {
+    at < words.size / 2
+      and range_in(words, at).has_vanished()
+      and every i in 0..at { not range_in(words, i).has_vanished() }
+  }
+
   claim if succeeds {
     2 * result.ranges.size == words.size
       and every i, range in result.ranges { range == range_in(words, i) }
@@ -234,6 +249,8 @@ fn range_in(words: [u16], position: Size) -> Range {
 spec fn has_room(guard: Guard) -> Bool {
   any x: F16 { widen(x).is_finite() and guard.accepts(widen(x)) }
 }
+
+spec fn has_nan(guard: Guard) -> Bool { guard.low.value.is_nan() or guard.high.value.is_nan() }
 
 // Whether the range accepts nothing that the guard rejects.
 spec fn is_safe(range: Range, guard: Guard) -> Bool {

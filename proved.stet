@@ -10,6 +10,10 @@ pub fn is_accepted_when_packed(guards: [Guard], reading: [F64]) -> Bool {
   // A good reading that's made of 16-bit values is never rejected.
   claim if succeeds and obeys(guards, reading) and every x in reading { is_16_bit(x) } { result }
 
+  // Only a guard that leaves no number to accept can stop it, and it always ends.
+  claim succeeds == every guard in guards { accepts_a_number(guard) }
+  claim terminates
+
   Table.unpack(Table.of(guards).pack()).accepts(reading)
 }
 
@@ -19,6 +23,55 @@ spec fn obeys(guards: [Guard], reading: [F64]) -> Bool {
 
 spec fn is_16_bit(x: F64) -> Bool {
   any half_float: F16 { F64(half_float.to_f32()) == x }
+}
+
+spec fn accepts_a_number(guard: Guard) -> Bool {
+  any word: u16 { value_of(word).is_finite() and guard.accepts(value_of(word)) }
+}
+
+// A controller may compare with the words itself, so these claims read them as it would, without
+// any of the package's code.
+pub fn stored_words(guards: [Guard]) -> List<u16> {
+  claim if succeeds { result.size == 2 * guards.size }
+
+  // Nothing between a guard's two words breaks its limits.
+  claim if succeeds {
+    every i, guard in guards {
+      every x: F64 {
+        if value_of(result[2 * i]) <= x <= value_of(result[2 * i + 1]) { guard.accepts(x) }
+      }
+    }
+  }
+
+  // No other word would do in place of either, and let more through.
+  claim if succeeds {
+    every i, guard in guards {
+      every word: u16 {
+        if guard.accepts(value_of(word)) {
+          value_of(result[2 * i]) <= value_of(word) <= value_of(result[2 * i + 1])
+        }
+      }
+    }
+  }
+
+  Table.of(guards).pack()
+}
+
+spec fn value_of(word: u16) -> F64 { F64(F16.from_bits(word).to_f32()) }
+
+// Unpacking changes no word, and accepts any in which each pair leaves a number to accept.
+pub fn repacked(words: [u16]) -> List<u16> {
+  claim if succeeds { result == words }
+  claim succeeds
+    == (words.size % 2 == 0 and every i in 0..words.size / 2 {
+      leaves_a_number(value_of(words[2 * i]), value_of(words[2 * i + 1]))
+    })
+
+  Table.unpack(words).pack()
+}
+
+spec fn leaves_a_number(low: F64, high: F64) -> Bool {
+  any x: F64 { x.is_finite() and low <= x <= high }
 }
 
 // Packing a table and unpacking it gives the same limits in the same order.

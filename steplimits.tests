@@ -48,6 +48,8 @@ test "a limit that isn't a number is refused" {
 test "a refusal's message names the field" {
   refusal = Refusal { field: "flow", reason: :range_vanishes }
   expect "{refusal}" == "flow: no 16-bit number lies between its limits"
+  not_a_number = Refusal { field: "flow", reason: :limit_is_nan }
+  expect "{not_a_number}" == "flow: one of its limits isn't a number"
 }
 
 test "a reading is checked against the rounded limits" {
@@ -99,6 +101,11 @@ test "words that no table packs to are refused" {
   expect Table.unpack([0, 0, u16(low), u16(high)]) fails :empty_range(1)
 }
 
+test "the message for damaged words says where they are" {
+  expect "{Damaged.odd_size}" == "the table ends partway through a guard"
+  expect "{Damaged.empty_range(3)}" == "guard 3 of the table accepts no number"
+}
+
 test "limits that are already rounded don't move again" (guards: List<Guard>) {
   table = Table.of(guards.filter(guard => is_packable(guard)))
   unpacked = ends(Table.unpack(table.pack()))
@@ -139,4 +146,5 @@ test "the check matches a plain version" (rows: List<(Guard, F64)>) {
 
 test "a guard prints as a rule" {
   expect runbook().map(guard => "{guard}") == ["coolant < 81.5", "2.1 <= pressure <= 3.8"]
+  expect "{between("rpm", 800.0, F64.infinity())}" == "800 <= rpm"
 }

@@ -1,5 +1,5 @@
 import half { F16 }
-import steplimits { Guard, Limit, Reading, Refusal, Table, Unreadable, guards_of }
+import steplimits { Guard, Limit, Reading, Refusal, Table, Unreadable, UnreadableReason, guards_of }
 import ./claimed { Claimed }
 import ./lent { Lent, Withheld }
 
@@ -249,6 +249,53 @@ test "no rule is left out silently" {
   expect guards_of<Maybe>() fails Unreadable { field: "oil", reason: :not_one_value }
   expect guards_of<Series>() fails Unreadable { field: "pumps.pressure", reason: :not_one_value }
   expect guards_of<Chain>() fails Unreadable { reason: :holds_itself, .. }
+}
+
+type Banded = Int where it > 1, it < 9
+
+test "each of a type's rules counts" { expect rounded<(Banded, Bool)>() == ["0 2 8"] }
+
+type Label = Text where it.size < 10
+type Busy = Mode where it != :idle
+type Few = List<F64> where it.size < 3
+
+test "a rule on a type that holds no number is refused" {
+  expect guards_of<(F64, Label)>() fails Unreadable { field: "1", reason: :not_a_limit(_) }
+  expect guards_of<(F64, Busy)>() fails Unreadable { reason: :not_a_limit("it != :idle"), .. }
+  expect guards_of<(F64, Few)>() fails Unreadable { field: "1", reason: :not_a_limit(_) }
+}
+
+test "a rule is found anywhere inside a list or an optional" {
+  expect guards_of<List<(F64, Hot)>>() fails Unreadable { field: "1", reason: :not_one_value }
+  expect guards_of<List<Hot?>>() fails Unreadable { reason: :not_one_value, .. }
+  expect guards_of<List<Related>>() fails Unreadable { reason: :not_a_limit("inlet < outlet"), .. }
+}
+
+// Integers aren't confirmed at run time, so nothing else would notice if half of one were read.
+data Gapped { n: Int } where n > 1 and n < 9 and n != 4
+data Joined { n: Int, m: Int } where n > 1 and m < 9
+data Negated { n: Int } where -n < 4
+data Reaching { counts: Counts } where counts.duty < 50
+type Derated = Counts where it.duty < 50
+
+test "a rule that only looks like a limit is refused" {
+  expect guards_of<Gapped>() fails Unreadable { reason: :not_a_limit(_), .. }
+  expect guards_of<Joined>() fails Unreadable { reason: :not_a_limit(_), .. }
+  expect guards_of<Negated>() fails Unreadable { reason: :not_a_limit(_), .. }
+  expect guards_of<Reaching>() fails Unreadable { reason: :not_a_limit(_), .. }
+  expect guards_of<Derated>() fails Unreadable { reason: :not_a_limit(_), .. }
+}
+
+test "each reason's message names the field" {
+  reason = each(
+    UnreadableReason.not_a_limit("oil != 3"),
+    :not_one_value,
+    :holds_itself,
+    :too_many_places,
+    :misread,
+    :skipped,
+  )
+  expect "{Unreadable { field: "pump.oil", reason }}".starts_with("pump.oil: ")
 }
 
 test "the rules on private fields and their private types are collected" {

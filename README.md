@@ -41,12 +41,23 @@ A check takes about 10 ns for a few guards, and 1.5 ns a guard for a large table
 
 ## What's proved
 For any list of guards:
-- A reading that the packed check accepts is accepted by those guards, including after packing and unpacking.
+- A reading that the packed check accepts is accepted by those guards, including after packing and unpacking. So is any number between a guard's two stored words, for a controller that compares with them itself.
 - Each packed limit is the nearest 16-bit value on its safe side, so a good reading that's made of 16-bit values is never rejected.
-- A table is refused exactly when one of its guards accepts no finite 16-bit number, and the refusal names such a guard's field.
+- A table is refused exactly when one of its guards accepts no finite 16-bit number. The refusal has the first such guard's field, and says whether a limit was a NaN.
+- `check` accepts what `accepts` does, and `:outside` has the first value that's out of range.
 - Packing a table and unpacking it gives the same limits in the same order.
+- Unpacking changes no word. It fails exactly when there's an odd number of words, or a pair has no finite number between its two.
 - Rounding, checking, packing and unpacking never panic.
 
-The proofs take the value of a 16-bit pattern from the standard library, and rest on a survey of all 65,536 that the build runs. Tests compare the rounding with IEEE 754's definition, in every gap between two 16-bit values.
+The proofs take the value of a 16-bit pattern from the standard library, and rest on a survey of all 65,536 that the build runs. They start from Guards, so they don't show that `guards_of` read a record correctly.
 
-Collecting the guards from a record is only tested, as is the refusal of rules that aren't limits. It's also checked on every call: the record itself has to agree with each float field's guard about the 16-bit values on both sides of its limits. It's proved that those four values are enough to show any difference that would change a table.
+## What's checked at run time
+Each call of `guards_of` tries its guards on the record itself, even if one of them would vanish.
+- The record has to agree with each float field's guard about the 16-bit values on both sides of its limits. For a guard that doesn't vanish, it's proved that any range which agrees on those four values agrees on all 65,536. The code that builds the record to ask it is only tested.
+- For an integer or a Decimal, the record only has to accept one value, at or above the lower limit.
+
+## What's only tested
+- Collecting the guards from a record, and refusing the rules that aren't limits. The guards of each integer type, and of a Decimal with two places, are compared with the type itself on 132,001 values, which cover every 8-bit and 16-bit integer.
+- That the rounding follows IEEE 754's definition, in every gap between two 16-bit values.
+- The wording of messages.
+- That the package works for an importer. test/importer.sh adds it to a new project, releases and runs the example above, and runs the tests in tests/ from there.

@@ -6,7 +6,7 @@ part of steplimits
 // field of an inner record is named by its path, as in "pump.pressure". If several rules limit one
 // side of a field, the strictest wins.
 //
-// A guard that would vanish is left for `Table.of` to refuse, unless no R can be built that obeys
+// A guard that would vanish is left for `Table.of` to refuse, unless no value is found that obeys
 // it. The other guards couldn't be confirmed then, so this fails with that Refusal itself.
 pub fn guards_of<R: Reading>() -> List<Guard> fails Unreadable | Refusal {
   limited = R.numbers("").filter(number => number.is_limited)

@@ -32,6 +32,7 @@ spec fn accepts_a_number(guard: Guard) -> Bool {
 // A controller may compare with the words itself, so these claims read them as it would, without
 // any of the package's code.
 pub fn stored_words(guards: [Guard]) -> List<u16> {
+  claim succeeds == every guard in guards { accepts_a_number(guard) }
   claim if succeeds { result.size == 2 * guards.size }
 
   // Nothing between a guard's two words breaks its limits.

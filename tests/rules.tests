@@ -74,6 +74,14 @@ test "whole numbers" {
   ]
 }
 
+data Flows<N: Number> { inflow: N } where inflow > 0
+data Drains<N: Number> { outflow: N } where outflow < 0
+
+test "whole numbers in a generic record" {
+  expect rounded<Flows<Int>>() == ["inflow 1 Infinity"]
+  expect rounded<Drains<Int>>() == ["outflow -Infinity -1"]
+}
+
 // As an F32, the first number is 0.5, and so is the second.
 data Narrow { below: F32, up_to: F32 } where below < 0.50000001, up_to <= 0.499999999
 data Wide { below: F64, up_to: F64 } where below < 0.50000001, up_to <= 0.499999999

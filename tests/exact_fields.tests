@@ -1,19 +1,25 @@
 // Compares the limits that are collected from integer and Decimal fields with the types themselves.
 // `guards_of` only confirms a float's limits as it runs, so these tests are what checks the rest.
 import half { F16 }
-import steplimits { Guard, Limit, Reading, Table, Unreadable, guards_of }
+import steplimits { Guard, Limit, Reading, Refusal, Table, Unreadable, guards_of }
 
 // This is past the largest 16-bit number, and past both ends of each 16-bit integer.
 const reach = 66_000
 
-// Tries each value from `-reach` to `reach` steps, where `per_one` steps make 1. `holds` says
+// Tries each value from `-steps` to `steps` steps, where `per_one` steps make 1. `holds` says
 // whether R has the value at a step.
-fn expect_agreement<R: Reading>(holds: fn(Int) -> Bool, per_one: F64 = 1.0) {
+fn expect_agreement<R: Reading>(holds: fn(Int) -> Bool, per_one: F64 = 1.0, steps: Int = reach) {
   [guard] = guards_of<R>() else panic("the type should have one guard")
   table = Table.of([guard])
-  for step in -reach..=reach {
+  for step in -steps..=steps {
     x = F64(step) / per_one
     expect guard.accepts(x) == holds(step)
+
+    // An integer's guard stops at the last whole number that the field can hold.
+    if per_one == 1.0 {
+      expect guard.accepts(x + 0.5) == (holds(step) and holds(step + 1))
+    }
+
     if table.accepts([x]) != holds(step) { expect holds(step) and not is_16_bit(x) }
   }
 }
@@ -126,6 +132,50 @@ test "a Decimal's guard holds just the values that the field can" {
   expect_agreement<Closed>(n => Closed.of(Hundredths.units(n)) is not none, per_one: 100.0)
   expect_agreement<WholeEnds>(n => WholeEnds.of(Hundredths.units(n)) is not none, per_one: 100.0)
   expect_agreement<Acid>(n => Acid.of(Hundredths.units(n)) is not none, per_one: 100.0)
+}
+
+// The compiler reads these rules before it knows the field's type. Generic code can only write 0.
+data Below<N: Number> { x: N } where x < 0
+data AtMost<N: Number> { x: N } where x <= 0
+data Zero<N: Number> { x: N } where x == 0
+data AtLeast<N: Number> { x: N } where x >= 0
+data Above<N: Number> { x: N } where x > 0
+
+// Tries each comparison on N, whose least and greatest values are `least` and `most` steps.
+fn expect_generic_agreement<N: Number + Reading>(
+  least: Int = -reach,
+  most: Int = reach,
+  per_one: F64 = 1.0,
+) {
+  steps = 300  // This is past both ends of each 8-bit integer.
+  expect_agreement<AtMost<N>>(n => least <= n <= 0, per_one, steps)
+  expect_agreement<Zero<N>>(n => n == 0, per_one, steps)
+  expect_agreement<AtLeast<N>>(n => 0 <= n <= most, per_one, steps)
+  if least < 0 {
+    expect_agreement<Below<N>>(n => least <= n < 0, per_one, steps)
+  } else {
+    expect guards_of<Below<N>>() fails Refusal { field: "x", reason: :range_vanishes }
+  }
+
+  expect_agreement<Above<N>>(n => 0 < n <= most, per_one, steps)
+}
+
+type Rpm = distinct Int
+
+test "a generic record's guard holds just the values that its field can, whatever the type" {
+  expect_generic_agreement<Hundredths>(per_one: 100.0)
+  expect_generic_agreement<F32>(per_one: 128.0)
+  expect_generic_agreement<F64>(per_one: 128.0)
+  expect_generic_agreement<i8>(least: -128, most: 127)
+  expect_generic_agreement<i16>()
+  expect_generic_agreement<i32>()
+  expect_generic_agreement<Int>()
+  expect_generic_agreement<i128>()
+  expect_generic_agreement<Rpm>()
+  expect_generic_agreement<u8>(least: 0, most: 255)
+  expect_generic_agreement<u16>(least: 0)
+  expect_generic_agreement<u32>(least: 0)
+  expect_generic_agreement<u64>(least: 0)
 }
 
 const shifted = neutral - 6.6

@@ -55,11 +55,11 @@ fn apply(rule: Rule, path: Str, edit numbers: [Number]) fails Unreadable {
   }
 
   if range.low is some(end) {
-    number.guard.raise_low(limit_at(end, number.kind) else fail refusal)
+    number.guard.raise_low(limit_at(end, number.kind, inward: 1.0) else fail refusal)
   }
 
   if range.high is some(end) {
-    number.guard.lower_high(limit_at(end, number.kind) else fail refusal)
+    number.guard.lower_high(limit_at(end, number.kind, inward: -1.0) else fail refusal)
   }
 
   number.is_limited = true
@@ -80,8 +80,9 @@ fn Guard.lower_high(edit self, limit: Limit) {
 }
 
 // Returns the limit at one end of a rule. A fraction only comes as text, and has to be rounded to
-// its field's type as the compiler would, since as an F32 "0.50000001" is 0.5.
-fn limit_at(end: End, kind: Kind) -> Limit? {
+// its field's type as the compiler would, since as an F32 "0.50000001" is 0.5. `inward` is
+// a step of 1 from this end toward the other.
+fn limit_at(end: End, kind: Kind, inward: F64) -> Limit? {
   value = if end.whole is some(n) {
     F64(n)
   } else if kind is :f32 and end.words.to_f32() is some(narrow) {
@@ -90,6 +91,8 @@ fn limit_at(end: End, kind: Kind) -> Limit? {
     try (end.words.to_float() else end.words.to_inf_or_nan())
   }
 
+  // The compiler reports an integer's `n < 0` as `n <= -1`, but not if its type is generic.
+  if kind is :whole and end.is_open { return Limit { value: value + inward } }
   Limit { value, is_open: end.is_open }
 }
 

@@ -181,9 +181,13 @@ test "a generic record's guard holds just the values that its field can, whateve
 const shifted = neutral - 6.6
 
 data Computed { ph: Hundredths } where ph < shifted
-data NoValue { ph: Hundredths } where 2.1 < ph < 2.11
 
 test "a Decimal's limit that can't be relied on is refused" {
   expect guards_of<Computed>() fails Unreadable { reason: :not_a_limit("ph < shifted"), .. }
-  expect guards_of<NoValue>() fails Unreadable { field: "ph", reason: :misread }
+}
+
+data NoValue { ph: Hundredths } where 2.1 < ph < 2.11
+
+test "a range between two neighboring Decimals is refused, and isn't called misread" {
+  expect guards_of<NoValue>() fails Refusal { field: "ph", .. }
 }

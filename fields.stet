@@ -20,7 +20,10 @@ internal type Floors = Map<Text, Limit>
 // `is_limited` says whether any rule has been applied to it.
 internal type Number { guard: Guard, kind: Kind, is_limited: Bool = false }
 
-type Kind = f64 | f32 | whole | decimal(Int)  // A Decimal has its number of places.
+type Kind = f64 | f32 | whole | decimal(Places)
+
+// How many digits a Decimal has after its point. The language allows up to 18.
+type Places = Int where 0 <= it <= 18
 
 F64 is Reading {
   fn numbers(path: Str) -> List<Number> { [Number { guard: Guard { field: path }, kind: :f64 }] }
@@ -111,11 +114,18 @@ every Decimal is Reading {
   fn sample(path: Str, floors: Floors) -> Self fails Unreadable {
     floor = floors.get(path) else return Self.units(0)
 
-    // This goes through text, since an importer's build doesn't find `from_float` on Self.
-    units = floor.value.to_fixed(Self.places).replace(".", "").to_int()
-    least = units?.checked_add(Int(floor.is_open))
+    least = last_units(floor, Self.places, inward: 1)
     Self.units(least else fail Unreadable { field: path, reason: :misread })
   }
+}
+
+// The last Decimal that a limit allows, as a count of its units, or none if an Int can't hold that.
+// `inward` is 1 for a lower limit, and -1 for an upper one.
+fn last_units(limit: Limit, places: Places, inward: Int) -> Int? {
+  // This goes through text, since an importer's build doesn't find `from_float` on a generic
+  // Decimal.
+  units = try limit.value.to_fixed(places).replace(".", "").to_int()
+  if limit.is_open { units.checked_add(inward) } else { units }
 }
 
 every record of Reading is Reading {

@@ -104,10 +104,8 @@ fn limit_at(end: End, kind: Kind, inward: F64) -> Limit? {
 fn confirm<R: Reading>(limited: [Number]) fails Unreadable | Refusal {
   floors = Map.of(limited, number => (number.guard.field, number.floor()))
   _ = R.sample("", floors) catch problem {
-    if limited.any(number => number.guard.field == problem.field and number.range() is none) {
-      _ = Table.of(limited.map(number => number.guard))  // This fails for the first that vanishes.
-    }
-
+    refusals = limited.filter_map(number => number.refusal())
+    if refusals.any(refusal => refusal.field == problem.field) { fail refusals[0] }
     fail problem
   }
 
@@ -145,6 +143,15 @@ fn or_nan(x: F16?) -> F64 { x.map(value => widen(value)) else F64.nan() }
 // The number's rounded limits, or none if they vanish.
 fn Number.range(self) -> Range? {
   @guard.rounded() catch _ { none }
+}
+
+// Why the number's limits leave nothing to accept, or none if they leave something.
+fn Number.refusal(self) -> Refusal? {
+  _ = @guard.rounded() catch refusal { return refusal }
+  :decimal(places) = @kind else return none
+  least = try last_units(@guard.low, places, inward: 1)
+  greatest = try last_units(@guard.high, places, inward: -1)
+  if least > greatest { Refusal { field: @guard.field, reason: :no_decimal_fits } } else { none }
 }
 
 // Where a number's samples start. Only a float can hold its rounded limit exactly, and the others'

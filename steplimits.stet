@@ -75,13 +75,18 @@ pub type Table { pub readonly ranges: List<Range> }
 // A guard that can't go in a table.
 pub data Refusal { field: Text, reason: RefusalReason }
 
-pub type RefusalReason = range_vanishes | limit_is_nan
+pub type RefusalReason =
+  | range_vanishes
+  | limit_is_nan
+  // The range lies between two neighboring Decimals. Only `guards_of` gives this.
+  | no_decimal_fits
 
 Refusal is Shown {
   fn text(self) -> Text {
     match @reason {
       :range_vanishes => "{@field}: no 16-bit number lies between its limits"
       :limit_is_nan => "{@field}: one of its limits isn't a number"
+      :no_decimal_fits => "{@field}: no value of its Decimal type lies between its limits"
     }
   }
 }
@@ -94,7 +99,7 @@ pub fn Table.of(guards: [Guard]) -> Table fails Refusal {
     any i, guard in guards {
       guard.field == field
         and not has_room(guard)
-        and (reason is :limit_is_nan) == has_nan(guard)
+        and reason == reason_to_refuse(guard)
         and every j in 0..i { has_room(guards[j]) }
     }
   }
@@ -112,9 +117,7 @@ pub fn Table.of(guards: [Guard]) -> Table fails Refusal {
 
 fn Guard.rounded(self) -> Range fails Refusal {
   claim fails == not has_room(self)
-  claim if fails Refusal { field, reason } {
-    field == @field and (reason is :limit_is_nan) == has_nan(self)
-  }
+  claim if fails Refusal { field, reason } { field == @field and reason == reason_to_refuse(self) }
 
   claim if succeeds {
     is_safe(result, self) and is_nearest(result, self) and not result.has_vanished()
@@ -250,7 +253,13 @@ spec fn has_room(guard: Guard) -> Bool {
   any x: F16 { widen(x).is_finite() and guard.accepts(widen(x)) }
 }
 
-spec fn has_nan(guard: Guard) -> Bool { guard.low.value.is_nan() or guard.high.value.is_nan() }
+spec fn reason_to_refuse(guard: Guard) -> RefusalReason {
+  if guard.low.value.is_nan() or guard.high.value.is_nan() {
+    :limit_is_nan
+  } else {
+    :range_vanishes
+  }
+}
 
 // Whether the range accepts nothing that the guard rejects.
 spec fn is_safe(range: Range, guard: Guard) -> Bool {

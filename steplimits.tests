@@ -50,6 +50,8 @@ test "a refusal's message names the field" {
   expect "{refusal}" == "flow: no 16-bit number lies between its limits"
   not_a_number = Refusal { field: "flow", reason: :limit_is_nan }
   expect "{not_a_number}" == "flow: one of its limits isn't a number"
+  too_narrow = Refusal { field: "flow", reason: :no_decimal_fits }
+  expect "{too_narrow}" == "flow: no value of its Decimal type lies between its limits"
 }
 
 test "a reading is checked against the rounded limits" {

@@ -189,7 +189,7 @@ test "a Decimal's limit that can't be relied on is refused" {
 data NoValue { ph: Hundredths } where 2.1 < ph < 2.11
 
 test "a range between two neighboring Decimals is refused, and isn't called misread" {
-  expect guards_of<NoValue>() fails Refusal { field: "ph", .. }
+  expect guards_of<NoValue>() fails Refusal { field: "ph", reason: :no_decimal_fits }
 }
 
 type Ones = Decimal(0)

@@ -5,6 +5,8 @@
 - The spec doesn't say what becomes of a rule that isn't a plain limit, such as `inlet < outlet`. It's refused, since a table without it would accept readings that the record rejects.
 - The spec refuses a guard whose lower limit ends up above its upper one. A guard that only an infinity could pass, such as `rpm >= 70000`, is refused too, since its range has also vanished.
 - The spec doesn't say whether a record may `skip` a field in its line for `Reading`. It's refused, since the rules on that field's type can't be seen.
+- Should a Decimal's guard be refused if rounding leaves it none of the Decimal's own values? With one place, `2.1 <= flow <= 2.2` is packed as 2.1016 to 2.1992, which rejects both 2.1 and 2.2. It isn't refused, since its lower limit isn't above its upper one.
+- Do the controllers treat subnormal 16-bit numbers as 0? The tables assume that they don't. `flow > 0` is packed as the least subnormal, so a controller that did would accept 0.
 
 ## Rules that must always hold
 1. A reading that the packed check accepts is always accepted by the original limits.
@@ -19,6 +21,7 @@
 - If several guards would vanish, the refusal names the first.
 - If a guard would vanish, `guards_of` still returns it with the others, and `Table.of` refuses it. But if `guards_of` finds no value that obeys that guard, as with `3 <= flow <= 2` or some integer limits beyond 2^53, it can't confirm the others, and gives the refusal itself.
 - A limited integer field also gets its type's range if that's 8 or 16 bits wide, and a lower limit of 0 if it's unsigned.
+- `Size`, `Ascii` and `SafeInt` have rules of their own, so such a field always gets a guard.
 - On an integer field, `n < 10` is packed as `n <= 9`. The check only compares with limits, so it doesn't notice a fraction in such a field.
 - A limit is refused as `misread` if it's a named constant that the compiler reports a little off, and that would change the table. That takes an F32 constant, or an F64 one on an F32 field. Writing the number in the rule mends it.
 - A Decimal's range that holds 16-bit numbers but none of the Decimal's own, such as `2.1 < flow < 2.2` with one place, is refused by `guards_of`, as `no_decimal_fits`.

@@ -30,10 +30,11 @@ demo/main.stet is a longer example. Build it with `stet build demo/main.stet -o 
 
 Safe rounding rejects a few good readings at the edges. Above, a pressure of exactly 3.8 is rejected, since the packed limit is 3.798828125. A 16-bit float has about three digits, and its largest finite value is 65,504.
 
-A check takes about 10 ns for a few guards, and 1.5 ns a guard for a large table (bench/main.stet).
+A check takes about 10 ns for a few guards, and 1.5 ns a guard for a large table (bench/main.stet). The time that `guards_of` takes grows with the square of the number of limited floats. It's 0.3 s for 1,300 of them, and from about 700 it's too much work for a `const`, so call it at run time, or once for each inner record.
 
 ## Declaring limits
 - A rule compares one field with numbers or named constants, by `<`, `<=`, `>`, `>=` or `==`. The field can be a float, an integer or a Decimal with up to 11 places.
+- Arithmetic on integers is fine in a limit. Other arithmetic has to go in a constant that's made of untyped numbers, as in `const trip = 81.5 - 5.0`, or the rule is refused.
 - Rules on a field's type count too, as in `type Celsius = F64 where it > -273.15`, and so do those of an inner record, whose fields are named like `pump.pressure`.
 - A field with no rule gets no guard. Besides numbers, it can be a Text, a Bool, a Moment, a Duration, a variant whose cases hold nothing, an optional or a List.
 - Any other rule is refused, such as `inlet < outlet`, a claim, or a limit on a text's size, a Duration or a list's items.
@@ -54,10 +55,10 @@ The proofs take the value of a 16-bit pattern from the standard library, and res
 ## What's checked at run time
 Each call of `guards_of` tries its guards on the record itself, even if one of them would vanish.
 - The record has to agree with each float field's guard about the 16-bit values on both sides of its limits. For a guard that doesn't vanish, it's proved that any range which agrees on those four values agrees on all 65,536. The code that builds the record to ask it is only tested.
-- For an integer or a Decimal, the record only has to accept one value, at or above the lower limit.
+- For an integer or a Decimal, the record only has to accept one value, at or above the lower limit. So its upper limit isn't confirmed.
 
 ## What's only tested
-- Collecting the guards from a record, and refusing the rules that aren't limits. The guards of each integer type, and of a Decimal with two places, are compared with the type itself on 132,001 values, which cover every 8-bit and 16-bit integer.
+- Collecting the guards from a record, and refusing the rules that aren't limits. The guards of each integer type, and of a Decimal with two places, are compared with the type itself on 132,001 values, which cover every 8-bit and 16-bit integer. So is each comparison in a generic record, on the values near 0.
 - That the rounding follows IEEE 754's definition, in every gap between two 16-bit values.
 - The wording of messages.
 - That the package works for an importer. test/importer.sh adds it to a new project, releases and runs the example above, and runs the tests in tests/ from there.

@@ -80,8 +80,8 @@ fn Guard.lower_high(edit self, limit: Limit) {
 }
 
 // Returns the limit at one end of a rule. A fraction only comes as text, and has to be rounded to
-// its field's type as the compiler would, since as an F32 "0.50000001" is 0.5. `inward` is
-// a step of 1 from this end toward the other.
+// its field's type as the compiler would, since as an F32 "0.50000001" is 0.5. `inward` is 1
+// for a lower limit, and -1 for an upper one.
 fn limit_at(end: End, kind: Kind, inward: F64) -> Limit? {
   value = if end.whole is some(n) {
     F64(n)

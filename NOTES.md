@@ -1,12 +1,7 @@
 # Notes
 
 ## Open questions
-- The spec doesn't say which 16-bit type the controllers use. The tables hold IEEE 754 half-precision floats.
-- The spec doesn't say what becomes of a rule that isn't a plain limit, such as `inlet < outlet`. It's refused, since a table without it would accept readings that the record rejects.
-- The spec refuses a guard whose lower limit ends up above its upper one. A guard that only an infinity could pass, such as `rpm >= 70000`, is refused too, since its range has also vanished.
-- The spec doesn't say whether a record may `skip` a field in its line for `Reading`. It's refused, since the rules on that field's type can't be seen.
 - Should a Decimal's guard be refused if rounding leaves it none of the Decimal's own values? With one place, `2.1 <= flow <= 2.2` is packed as 2.1016 to 2.1992, which rejects both 2.1 and 2.2. It isn't refused, since its lower limit isn't above its upper one.
-- Do the controllers treat subnormal 16-bit numbers as 0? The tables assume that they don't. `flow > 0` is packed as the least subnormal, so a controller that did would accept 0.
 
 ## Rules that must always hold
 1. A reading that the packed check accepts is always accepted by the original limits.
@@ -18,6 +13,7 @@
 ## Other rules
 - A NaN reading is always rejected. An infinite one is accepted on a side that has no limit.
 - A guard with a NaN for a limit is refused.
+- A guard that only an infinity could pass, such as `rpm >= 70000`, has vanished, and is refused.
 - If several guards would vanish, the refusal names the first.
 - If a guard would vanish, `guards_of` still returns it with the others, and `Table.of` refuses it. But if `guards_of` finds no value that obeys that guard, as with `3 <= flow <= 2` or some integer limits beyond 2^53, it can't confirm the others, and gives the refusal itself.
 - A limited integer field also gets its type's range if that's 8 or 16 bits wide, and a lower limit of 0 if it's unsigned.

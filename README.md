@@ -30,6 +30,8 @@ demo/main.stet is a longer example. Build it with `stet build demo/main.stet -o 
 
 Safe rounding rejects a few good readings at the edges. Above, a pressure of exactly 3.8 is rejected, since the packed limit is 3.798828125. A 16-bit float has about three digits, and its largest finite value is 65,504.
 
+The tables need a controller that compares subnormal numbers exactly. `flow > 0` is packed with the least subnormal as its lower limit, so a controller that treats them as 0 would accept 0.
+
 A check takes about 10 ns for a few guards, and 1.5 ns a guard for a large table (bench/main.stet). The time that `guards_of` takes grows with the square of the number of limited floats. It's 0.3 s for 1,300 of them, and from about 700 it's too much work for a `const`, so call it at run time, or once for each inner record.
 
 ## Declaring limits

@@ -11,6 +11,7 @@ const reach = 66_000
 fn expect_agreement<R: Reading>(holds: fn(Int) -> Bool, per_one: F64 = 1.0, steps: Int = reach) {
   [guard] = guards_of<R>() else panic("the type should have one guard")
   table = Table.of([guard])
+  var can_pass = false
   for step in -steps..=steps {
     x = F64(step) / per_one
     expect guard.accepts(x) == holds(step)
@@ -21,7 +22,10 @@ fn expect_agreement<R: Reading>(holds: fn(Int) -> Bool, per_one: F64 = 1.0, step
     }
 
     if table.accepts([x]) != holds(step) { expect holds(step) and not is_16_bit(x) }
+    if table.accepts([x]) and holds(step) { can_pass = true }
   }
+
+  expect can_pass
 }
 
 fn is_16_bit(x: F64) -> Bool { F64(F16.from_f64(x).to_f32()) == x }

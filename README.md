@@ -21,7 +21,7 @@ demo/main.stet is a longer example. Build it with `stet build demo/main.stet -o 
 
 | Call | What it does |
 |-|-|
-| `guards_of<R>()` | Returns a `Guard` for each limited field of R, in the fields' order. It fails with `Unreadable` if some rule can't be packed, and with a `Refusal` if a range such as `3 <= flow <= 2` leaves no R to build. You can also write Guards by hand. |
+| `guards_of<R>()` | Returns a `Guard` for each limited field of R, in the fields' order. It fails with `Unreadable` if some rule can't be packed, and with a `Refusal` if a range such as `3 <= flow <= 2` leaves no R to build, or if rounding leaves a Decimal none of its values. You can also write Guards by hand. |
 | `Table.of(guards)` | Rounds the limits into `table.ranges`. If a guard would be left with no finite number to accept, it fails with a `Refusal` that names the field. |
 | `table.accepts(reading)` | Checks a reading, which is one F64 for each guard, in the guards' order. |
 | `table.check(reading)` | Does the same, and returns `:accepted`, `:outside(position)` or `:wrong_size`. |
@@ -36,6 +36,7 @@ A check takes about 10 ns for a few guards, and 1.5 ns a guard for a large table
 
 ## Declaring limits
 - A rule compares one field with numbers or named constants, by `<`, `<=`, `>`, `>=` or `==`. The field can be a float, an integer or a Decimal with up to 11 places.
+- A Decimal's rounded limits have to hold one of its values. With one place, `7.3 <= ph <= 7.4` is refused, since 7.30078125 to 7.3984375 holds neither 7.3 nor 7.4. A Guard that's written by hand has no type, so it isn't checked for this.
 - Arithmetic on integers is fine in a limit. Other arithmetic has to go in a constant that's made of untyped numbers, as in `const trip = 81.5 - 5.0`, or the rule is refused.
 - Rules on a field's type count too, as in `type Celsius = F64 where it > -273.15`, and so do those of an inner record, whose fields are named like `pump.pressure`.
 - A field with no rule gets no guard. Besides numbers, it can be a Text, a Bool, a Moment, a Duration, a variant whose cases hold nothing, an optional or a List.
@@ -46,7 +47,7 @@ A check takes about 10 ns for a few guards, and 1.5 ns a guard for a large table
 For any list of guards:
 - A reading that the packed check accepts is accepted by those guards, including after packing and unpacking. So is any number between a guard's two stored words, for a controller that compares with them itself.
 - Each packed limit is the nearest 16-bit value on its safe side, so a good reading that's made of 16-bit values is never rejected.
-- A table is refused exactly when one of its guards accepts no finite 16-bit number. The refusal has the first such guard's field, and says whether a limit was a NaN.
+- `Table.of` refuses a table exactly when one of its guards accepts no finite 16-bit number. The refusal has the first such guard's field, and says whether a limit was a NaN.
 - `check` accepts what `accepts` does, and `:outside` has the first value that's out of range.
 - Packing a table and unpacking it gives the same limits in the same order.
 - Unpacking changes no word. It fails exactly when there's an odd number of words, or a pair has no finite number between its two.
@@ -61,6 +62,7 @@ Each call of `guards_of` tries its guards on the record itself, even if one of t
 
 ## What's only tested
 - Collecting the guards from a record, and refusing the rules that aren't limits. The guards of each integer type, and of a Decimal with two places, are compared with the type itself on 132,001 values, which cover every 8-bit and 16-bit integer. So is each comparison in a generic record, on the values near 0.
+- That a record's table accepts some value of each field, and that a Decimal is refused as vanishing only if none of its values would pass. Generated narrow ranges, of integers and of Decimals with 0 to 11 places, are compared with trying each of their values.
 - That the rounding follows IEEE 754's definition, in every gap between two 16-bit values.
 - The wording of messages.
 - That the package works for an importer. test/importer.sh adds it to a new project, releases and runs the example above, and runs the tests in tests/ from there.

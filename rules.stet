@@ -6,11 +6,16 @@ part of steplimits
 // field of an inner record is named by its path, as in "pump.pressure". If several rules limit one
 // side of a field, the strictest wins.
 //
-// A guard that would vanish is left for `Table.of` to refuse, unless no value is found that obeys
-// it. The other guards couldn't be confirmed then, so this fails with that Refusal itself.
+// A guard that would vanish is left for `Table.of` to refuse, except in two cases. If no value is
+// found that obeys it, the other guards can't be confirmed. And if rounding leaves a Decimal none
+// of its values, `Table.of` couldn't tell, since a Guard doesn't have its field's type. This then
+// fails with the Refusal of the first guard that vanishes in any way.
 pub fn guards_of<R: Reading>() -> List<Guard> fails Unreadable | Refusal {
   limited = R.numbers("").filter(number => number.is_limited)
   confirm<R>(limited)
+
+  refusals = limited.filter_map(number => number.refusal())
+  if refusals.any(refusal => refusal.reason is :no_decimal_survives) { fail refusals[0] }
   limited.map(number => number.guard)
 }
 
@@ -147,11 +152,22 @@ fn Number.range(self) -> Range? {
 
 // Why the number's limits leave nothing to accept, or none if they leave something.
 fn Number.refusal(self) -> Refusal? {
-  _ = @guard.rounded() catch refusal { return refusal }
+  range = @guard.rounded() catch refusal { return refusal }
   :decimal(places) = @kind else return none
-  least = try last_units(@guard.low, places, inward: 1)
-  greatest = try last_units(@guard.high, places, inward: -1)
-  if least > greatest { Refusal { field: @guard.field, reason: :no_decimal_fits } } else { none }
+  if range.holds_decimal(places) { return none }
+
+  was_empty = last_units(@guard.low, places, inward: 1) is some(least)
+    and last_units(@guard.high, places, inward: -1) is some(greatest)
+    and least > greatest
+  reason: RefusalReason = if was_empty { :no_decimal_fits } else { :no_decimal_survives }
+  Refusal { field: @guard.field, reason }
+}
+
+// Whether a whole number of a Decimal's units lies in the range. The products are exact: a 16-bit
+// float has 11 significant bits, 10^18 has 42, and an F64 has room for 53.
+fn Range.holds_decimal(self, places: Places) -> Bool {
+  units_in_one = F64(10.pow(places))
+  (widen(@low()) * units_in_one).ceil() <= widen(@high()) * units_in_one
 }
 
 // Where a number's samples start. Only a float can hold its rounded limit exactly, and the others'

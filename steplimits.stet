@@ -80,6 +80,8 @@ pub type RefusalReason =
   | limit_is_nan
   // The range lies between two neighboring Decimals. Only `guards_of` gives this.
   | no_decimal_fits
+  // The range holds Decimals, but none once it's rounded. Only `guards_of` gives this.
+  | no_decimal_survives
 
 Refusal is Shown {
   fn text(self) -> Text {
@@ -87,6 +89,7 @@ Refusal is Shown {
       :range_vanishes => "{@field}: no 16-bit number lies between its limits"
       :limit_is_nan => "{@field}: one of its limits isn't a number"
       :no_decimal_fits => "{@field}: no value of its Decimal type lies between its limits"
+      :no_decimal_survives => "{@field}: rounding leaves none of the field's values"
     }
   }
 }

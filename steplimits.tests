@@ -52,6 +52,8 @@ test "a refusal's message names the field" {
   expect "{not_a_number}" == "flow: one of its limits isn't a number"
   too_narrow = Refusal { field: "flow", reason: :no_decimal_fits }
   expect "{too_narrow}" == "flow: no value of its Decimal type lies between its limits"
+  rounded_away = Refusal { field: "flow", reason: :no_decimal_survives }
+  expect "{rounded_away}" == "flow: rounding leaves none of the field's values"
 }
 
 test "a reading is checked against the rounded limits" {

@@ -13,11 +13,11 @@ data HalfOpen { ph: Tenths } where 7.4 <= ph < 7.5
 data Body { kelvin: Tenths } where 309.7 <= kelvin <= 309.9
 
 test "a Decimal's guard is refused if rounding leaves none of its values" {
-  expect table_of<Blood>() fails Refusal { field: "ph", .. }
-  expect table_of<Negative>() fails Refusal { field: "ph", .. }
-  expect table_of<Supply>() fails Refusal { field: "volts", .. }
-  expect table_of<HalfOpen>() fails Refusal { field: "ph", .. }
-  expect table_of<Body>() fails Refusal { field: "kelvin", .. }
+  expect table_of<Blood>() fails Refusal { field: "ph", reason: :no_decimal_survives }
+  expect table_of<Negative>() fails Refusal { field: "ph", reason: :no_decimal_survives }
+  expect table_of<Supply>() fails Refusal { field: "volts", reason: :no_decimal_survives }
+  expect table_of<HalfOpen>() fails Refusal { field: "ph", reason: :no_decimal_survives }
+  expect table_of<Body>() fails Refusal { field: "kelvin", reason: :no_decimal_survives }
 }
 
 data Inside { ph: Tenths } where 7.2 <= ph <= 7.4
@@ -42,7 +42,7 @@ data PhFirst { ph: Tenths, rpm: F64 } where 7.3 <= ph <= 7.4, rpm >= 70000
 data RpmFirst { rpm: F64, ph: Tenths } where 7.3 <= ph <= 7.4, rpm >= 70000
 
 test "the first field is named, though the other vanishes in another way" {
-  expect table_of<PhFirst>() fails Refusal { field: "ph", .. }
+  expect table_of<PhFirst>() fails Refusal { field: "ph", reason: :no_decimal_survives }
   expect table_of<RpmFirst>() fails Refusal { field: "rpm", reason: :range_vanishes }
 }
 
@@ -51,5 +51,15 @@ data Tank { ph: Alkaline } where ph <= 7.4
 data Plant { tank: Tank }
 
 test "an inner Decimal whose limits come from two types is refused by its whole path" {
-  expect table_of<Plant>() fails Refusal { field: "tank.ph", .. }
+  expect table_of<Plant>() fails Refusal { field: "tank.ph", reason: :no_decimal_survives }
+}
+
+data NoValue { ph: Tenths } where 7.3 < ph < 7.4
+data NoNumber { ph: Tenths } where ph == 7.3
+
+test "a Decimal's range that vanishes in another way has its own reason, if it's first" {
+  expect table_of<(Blood, NoValue)>() fails Refusal { field: "0.ph", reason: :no_decimal_survives }
+  expect table_of<(NoValue, Blood)>() fails Refusal { field: "0.ph", reason: :no_decimal_fits }
+  expect table_of<(Blood, NoNumber)>() fails Refusal { field: "0.ph", reason: :no_decimal_survives }
+  expect table_of<(NoNumber, Blood)>() fails Refusal { field: "0.ph", reason: :range_vanishes }
 }

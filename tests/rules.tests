@@ -194,6 +194,11 @@ test "a guard that only vanishes by its constant's text is refused as misread" {
   expect guards_of<Pinched>() fails Unreadable { field: "b", reason: :misread }
 }
 
+test "a Decimal that rounding leaves no value doesn't excuse the others from being confirmed" {
+  expect guards_of<(Trickle, TooHigh)>() fails Unreadable { field: "1.b", reason: :misread }
+  expect guards_of<(Pinched, Trickle)>() fails Unreadable { field: "0.b", reason: :misread }
+}
+
 const not_a_number = 0.0 / 0.0
 
 data Reversed { level: F32, flow: F64 } where 3.8 <= flow <= 2.1, level < difference
@@ -332,17 +337,19 @@ type Fine = Decimal(11)
 type TooFine = Decimal(12)
 
 data Water { ph: Ph, flow: Tenths, spare: Tenths, dose: Fine, drift: Tenths, trace: TooFine }
-  where 2.1 <= flow < 2.2, dose <= 0.49999999999, drift > -900_000_000_000_000_000.1
+  where 2.1 <= flow < 2.3, dose <= 0.49999999999, drift > -900_000_000_000_000_000.1
 
+data Trickle { flow: Tenths } where 2.1 <= flow < 2.2
 data Assay { trace: TooFine } where trace < 1
 
 test "Decimals" {
   expect rounded<Water>() == [
     "ph 6.50390625 8.2421875",
-    "flow 2.1015625 2.19921875",
+    "flow 2.1015625 2.298828125",
     "dose -Infinity 0.499755859375",
     "drift -65504 Infinity",
   ]
+  expect guards_of<Trickle>() fails Refusal { field: "flow", reason: :no_decimal_survives }
   expect guards_of<Assay>() fails Unreadable { field: "trace", reason: :too_many_places }
 }
 

@@ -4,23 +4,34 @@
 None.
 
 ## Rules that must always hold
-1. A reading that the packed check accepts is always accepted by the original limits.
-2. Each packed limit is the nearest 16-bit value on its safe side, no further.
+1. A reading that the packed check accepts is always accepted by the original limits, on any scale.
+2. Each packed limit is the nearest 16-bit value on its safe side, no further. If its guard has a scale, that's the nearest value on the scale.
 3. A guard whose range would vanish is refused, and the refusal names the field.
-4. Packing a table and unpacking it gives the same limits in the same order.
+4. Packing a table and unpacking it gives the same scales and limits in the same order.
 5. No rule on a reading record is ever left out silently.
 6. Any table that's made from a record accepts, for each guard, at least one value that its field can hold.
 7. A Decimal's guard is refused as vanishing only if no value of its field would pass its rounded limits.
+8. No limit in a table loses more than its field's tolerance.
+9. A guard is refused for its tolerance only if no packing that's allowed would meet it.
+10. A guard gets a scale only if it has a tolerance that it can't meet without one, and the same input always gives the same words.
 
 ## Other rules
 - A NaN reading is always rejected. An infinite one is accepted on a side that has no limit.
 - A guard with a NaN for a limit is refused.
-- A guard that only an infinity could pass, such as `rpm >= 70000`, has vanished, and is refused.
-- If several guards would vanish, in whatever way, the refusal names the first in the fields' order.
+- A guard that only an infinity could pass, such as `rpm >= 70000` with no scale, has vanished, and is refused.
+- If several guards would be refused, in whatever way, the refusal names the first in the fields' order.
 - If a guard would vanish, `guards_of` still returns it with the others, and `Table.of` refuses it. But if `guards_of` finds no value that obeys that guard, as with `3 <= flow <= 2` or some integer limits beyond 2^53, it can't confirm the others, and gives the refusal itself. It also does if a Decimal's rounded limits hold 16-bit numbers but none of its values, once it has confirmed the others, so a `misread` comes first.
 - A limited integer field also gets its type's range if that's 8 or 16 bits wide, and a lower limit of 0 if it's unsigned.
 - `Size`, `Ascii` and `SafeInt` have rules of their own, so such a field always gets a guard.
 - On an integer field, `n < 10` is packed as `n <= 9`. The check only compares with limits, so it doesn't notice a fraction in such a field.
-- A limit is refused as `misread` if it's a named constant that the compiler reports a little off, and that would change the table. That takes an F32 constant, or an F64 one on an F32 field. Writing the number in the rule mends it.
+- A limit is refused as `misread` if it's a named constant that the compiler reports a little off, and that would change a table with no scales. That takes an F32 constant, or an F64 one on an F32 field. Writing the number in the rule mends it. If it's off by less, scales, losses and the report go by the limit that the record really has, as a value of the field's type.
 - A Decimal's range that holds 16-bit numbers but none of the Decimal's own, such as `2.1 < flow < 2.2` with one place, is refused by `guards_of`, as `no_decimal_fits`. One that only loses its Decimals to rounding is refused as `no_decimal_survives`, and one that holds no 16-bit number as `range_vanishes`.
 - A record or a distinct type that holds its own type is refused.
+- A guard with a tolerance is always refused for that tolerance, even if its range is empty or a limit is a NaN.
+- Of several bad tolerances, the first that was given is named. That comes after a rule that isn't a plain limit, and ahead of `misread`. A field with no rule has no guard, so a tolerance for it is refused.
+- A tolerance can be infinite, and -0 counts as 0. If guards that are written by hand share a name, its tolerance holds for each.
+- A loss is measured from the guard's limit. So an integer's `n < 10` loses nothing at 9, and the ends of its type that the guard has, such as a u32's 0, are held to the tolerance too.
+- `x < infinity` is a limit, and its loss is infinite.
+- A guard that's written by hand can hold any F64. A record's field can hold only the values of its type, so a scale has to pass an F32, an integer in its type's range, or a Decimal.
+- A guard gets the first scale that's found to meet its tolerance, which has the smallest unit that can. Another might lose less.
+- A scale with no limits after it is damaged as `empty_range`, unless the number of words is odd, which is always `odd_size`.

@@ -1,6 +1,7 @@
-// Rounds one limit to the nearest half-precision float on its safe side.
+// Rounds one limit to the nearest half-precision float on its safe side, with or without a scale.
 
 import half { F16 }
+import ./scales { Scale, half_near, value_on, widen }
 
 part proofs/rounding
 
@@ -19,40 +20,41 @@ pub fn Limit.floors(self, x: F64) -> Bool {
   if @is_open { x > @value } else { x >= @value }
 }
 
-// The exact value of a 16-bit float.
-pub inline fn widen(x: F16) -> F64 { F64(x.to_f32()) }
-
 // Returns the largest 16-bit value that obeys an upper limit, or none if even -infinity doesn't.
-pub fn round_down(limit: Limit) -> F16? {
-  claim if result is some(rounded) { limit.caps(widen(rounded)) }
+pub fn round_down(limit: Limit, scale: Scale? = none) -> F16? {
+  claim if result is some(rounded) { limit.caps(value_on(scale, rounded)) }
   claim every other: F16 {
-    if limit.caps(widen(other)) { result is some(rounded) and widen(other) <= widen(rounded) }
+    if limit.caps(value_on(scale, other)) {
+      result is some(rounded) and value_on(scale, other) <= value_on(scale, rounded)
+    }
   }
 
-  proof ranks_order_all_values()
-  if not limit.caps(value_at(-top)) { return none }
+  proof ranks_order_all_values(scale)
+  if not limit.caps(value_at(scale, -top)) { return none }
 
   // The nearest value is at most a step from the answer. The loops make it only a first guess, so
   // the claims don't rest on how it was rounded.
-  var rank = rank_of(F16.from_f64(limit.value))
-  while not limit.caps(value_at(rank)) { rank -= 1 }
-  while rank < top and limit.caps(value_at(rank + 1)) { rank += 1 }
+  var rank = rank_of(half_near(scale, limit.value))
+  while not limit.caps(value_at(scale, rank)) { rank -= 1 }
+  while rank < top and limit.caps(value_at(scale, rank + 1)) { rank += 1 }
   half_at(rank)
 }
 
 // Returns the smallest 16-bit value that obeys a lower limit, or none if even infinity doesn't.
-pub fn round_up(limit: Limit) -> F16? {
-  claim if result is some(rounded) { limit.floors(widen(rounded)) }
+pub fn round_up(limit: Limit, scale: Scale? = none) -> F16? {
+  claim if result is some(rounded) { limit.floors(value_on(scale, rounded)) }
   claim every other: F16 {
-    if limit.floors(widen(other)) { result is some(rounded) and widen(other) >= widen(rounded) }
+    if limit.floors(value_on(scale, other)) {
+      result is some(rounded) and value_on(scale, other) >= value_on(scale, rounded)
+    }
   }
 
-  proof ranks_order_all_values()
-  if not limit.floors(value_at(top)) { return none }
+  proof ranks_order_all_values(scale)
+  if not limit.floors(value_at(scale, top)) { return none }
 
-  var rank = rank_of(F16.from_f64(limit.value))
-  while not limit.floors(value_at(rank)) { rank += 1 }
-  while rank > -top and limit.floors(value_at(rank - 1)) { rank -= 1 }
+  var rank = rank_of(half_near(scale, limit.value))
+  while not limit.floors(value_at(scale, rank)) { rank += 1 }
+  while rank > -top and limit.floors(value_at(scale, rank - 1)) { rank -= 1 }
   half_at(rank)
 }
 
@@ -66,7 +68,7 @@ fn half_at(rank: Rank) -> F16 {
   F16.from_bits(u16(if rank < 0 { sign_bit - rank } else { rank }))
 }
 
-fn value_at(rank: Rank) -> F64 { widen(half_at(rank)) }
+fn value_at(scale: Scale?, rank: Rank) -> F64 { value_on(scale, half_at(rank)) }
 
 // A NaN has no place in the order, and gets the rank of an infinity.
 fn rank_of(x: F16) -> Rank {

@@ -49,3 +49,20 @@ test "every gap between two 16-bit values, at its ends and inside" {
     }
   }
 }
+
+// The stride is odd, so this meets each exponent with many fractions.
+test "gaps between two values on a scale, at their ends and inside" {
+  scale = Scale { power: each(-9, -2, 0, 1, 9), zero: each(-32_768, 0, 31, 32_767) }
+  for rank in -top..top by 127 {
+    (below, above) = (half_at(rank), half_at(rank + 1))
+    (a, b) = (value_on(scale, below), value_on(scale, above))
+    expect round_down(Limit { value: a }, scale) == below
+    expect round_up(Limit { value: b }, scale) == above
+    expect round_up(Limit { value: a, is_open: true }, scale) == above
+    expect round_down(Limit { value: b, is_open: true }, scale) == below
+    for value in [a.nextafter(b), b.nextafter(a)] {
+      expect round_down(Limit { value }, scale) == below
+      expect round_up(Limit { value }, scale) == above
+    }
+  }
+}

@@ -6,7 +6,8 @@ part fields, rules
 
 import half { F16, F16Pair }
 import type_parts { End, Nothing, Optional, Rule }
-import ./rounding { round_down, round_up, widen }
+import ./rounding { round_down, round_up }
+import ./scales { widen }
 
 must not panic
 

@@ -60,22 +60,28 @@ pub fn stored_words(guards: [Guard]) -> List<u16> {
 
 spec fn value_of(word: u16) -> F64 { F64(F16.from_bits(word).to_f32()) }
 
-// Unpacking changes no word, and accepts any in which each pair leaves a number to accept.
+// Unpacking changes no word, and accepts any in which each pair leaves a number to accept, or is a
+// scale that such a pair follows.
 pub fn repacked(words: [u16]) -> List<u16> {
   claim if succeeds { result == words }
   claim succeeds
     == (words.size % 2 == 0 and every i in 0..words.size / 2 {
-      leaves_a_number(value_of(words[2 * i]), value_of(words[2 * i + 1]))
+      are_limits(words, 2 * i)
+        or (0x7f00 <= words[2 * i] <= 0x7f12 and are_limits(words, 2 * i + 2))
     })
 
   Table.unpack(words).pack()
+}
+
+spec fn are_limits(words: [u16], at: Int) -> Bool {
+  0 <= at < words.size - 1 and leaves_a_number(value_of(words[at]), value_of(words[at + 1]))
 }
 
 spec fn leaves_a_number(low: F64, high: F64) -> Bool {
   any x: F64 { x.is_finite() and low <= x <= high }
 }
 
-// Packing a table and unpacking it gives the same limits in the same order.
+// Packing a table and unpacking it gives the same scales and limits in the same order.
 pub fn round_trip(table: Table) -> Table {
   claim succeeds and result.ranges == table.ranges
 

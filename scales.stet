@@ -18,6 +18,20 @@ Scale is Shown {
 // The F64 that's nearest to 10^power.
 pub fn Scale.unit(self) -> F64 { in_units(1.0, @power) }
 
+// A scale's first word counts up from this. They're all NaNs as 16-bit floats, so none is a limit.
+const least_unit_word = 0x7f00
+
+pub fn Scale.words(self) -> (u16, u16) {
+  claim Scale.from_words(result.0, result.1) == self
+
+  (u16(least_unit_word + max_power + @power), u16.wrap(@zero))
+}
+
+// Returns none if the first word isn't a unit's.
+pub inline fn Scale.from_words(unit: u16, zero: u16) -> Scale? {
+  Scale { power: try Power.of(Int(unit) - least_unit_word - max_power), zero: i16.wrap(zero) }
+}
+
 // The exact value of a 16-bit float.
 pub inline fn widen(x: F16) -> F64 { F64(x.to_f32()) }
 

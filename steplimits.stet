@@ -2,16 +2,19 @@
 
 pub module
 
-part fields, rules
+part fields, rules, words
 
 import half { F16, F16Pair }
 import type_parts { End, Nothing, Optional, Rule }
 import ./rounding { round_down, round_up }
-import ./scales { widen }
+import ./scales { value_on, widen }
 
 must not panic
 
+pub type Power = scales.Power
+
 pub type Limit = rounding.Limit
+pub type Scale = scales.Scale
 
 // The original limits on one field. A side that's left out has no limit.
 pub data Guard {
@@ -42,36 +45,72 @@ pub fn Guard.accepts(self, x: F64) -> Bool {
   @low.floors(x) and @high.caps(x)
 }
 
-// A guard's limits as 16-bit floats. Both ends are included. They share one word, since a loop over
-// records with two fields isn't vectorized.
-pub type Range { bits: u32 }
+// A guard's limits as 16-bit floats, and the scale that they're on, if any. Both ends are included.
+// They all share one number, since a loop over records with two fields isn't vectorized. Its low
+// half has the limits, and its high half has the scale's words, or 0.
+pub type Range { bits: u64 }
+  claim @bits >> 32 == scale_bits(scale_in(@bits))
 
 Range is Equal
 
-fn Range.of(low: F16, high: F16) -> Range {
-  claim result.low() == low and result.high() == high
+inline fn Range.of(low: F16, high: F16, scale: Scale?) -> Range {
+  claim result.low() == low and result.high() == high and result.scale() == scale
 
-  Range { bits: F16Pair.of(low, high).bits() }
+  Range { bits: (scale_bits(scale) << 32) | u64(F16Pair.of(low, high).bits()) }
 }
 
-pub inline fn Range.low(self) -> F16 { F16Pair.from_bits(@bits).first() }
-pub inline fn Range.high(self) -> F16 { F16Pair.from_bits(@bits).second() }
+inline fn scale_bits(scale: Scale?) -> u64 {
+  (unit, zero) = scale?.words() else return 0
+  (u64(zero) << 16) | u64(unit)
+}
+
+inline fn scale_in(bits: u64) -> Scale? {
+  Scale.from_words(u16.wrap(bits >> 32), u16.wrap(bits >> 48))
+}
+
+pub inline fn Range.scale(self) -> Scale? { scale_in(@bits) }
+
+// The limits as they're stored. They're only in the field's own units if there's no scale.
+pub inline fn Range.low(self) -> F16 { F16Pair.from_bits(u32.wrap(@bits)).first() }
+pub inline fn Range.high(self) -> F16 { F16Pair.from_bits(u32.wrap(@bits)).second() }
+
+// The limits in the field's own units.
+pub inline fn Range.least(self) -> F64 { value_on(@scale(), @low()) }
+pub inline fn Range.greatest(self) -> F64 { value_on(@scale(), @high()) }
 
 pub inline fn Range.accepts(self, x: F64) -> Bool {
-  claim result == (widen(@low()) <= x <= widen(@high()))
+  claim result == (@least() <= x <= @greatest())
+
+  (@least() <= x) & (x <= @greatest())
+}
+
+// This doesn't look for a scale, which would slow down a table that has none.
+inline fn Range.accepts_unscaled(self, x: F64) -> Bool {
+  claim if @scale() is none { result == @accepts(x) }
 
   (widen(@low()) <= x) & (x <= widen(@high()))
 }
 
-// A range that holds only an infinity has vanished too, since no real reading could pass.
+// A range that holds only an infinity has vanished too, since no real reading could pass. A scale
+// keeps values in order, so it makes no difference.
 fn Range.has_vanished(self) -> Bool {
   (low, high) = (widen(@low()), widen(@high()))
   not (low <= high and low < F64.infinity() and high > -F64.infinity())
 }
 
 // One range for each guard, in the guards' order.
-pub type Table { pub readonly ranges: List<Range> }
+pub type Table { pub readonly ranges: List<Range>, has_scales: Bool }
   claim every range in @ranges { not range.has_vanished() }
+  claim @has_scales == any range in @ranges { range.scale() is not none }
+
+fn Table.holding(take ranges: List<Range>) -> Table {
+  proved require every range in ranges { not range.has_vanished() }
+
+  claim result.ranges == ranges
+
+  has_scales = ranges.any(range => range.scale() is not none)
+  Table { ranges, has_scales }
+}
 
 // A guard that can't go in a table.
 pub data Refusal { field: Text, reason: RefusalReason }
@@ -116,7 +155,7 @@ pub fn Table.of(guards: [Guard]) -> Table fails Refusal {
 
   var ranges = List<Range>()
   for guard in guards { ranges.push(guard.rounded()) }
-  Table { ranges }
+  Table { ranges, has_scales: false }
 }
 
 fn Guard.rounded(self) -> Range fails Refusal {
@@ -132,7 +171,7 @@ fn Guard.rounded(self) -> Range fails Refusal {
   }
 
   if round_up(@low) is some(low) and round_down(@high) is some(high) {
-    range = Range.of(low, high)
+    range = Range.of(low, high, none)
     if not range.has_vanished() { return range }
   }
 
@@ -148,6 +187,7 @@ pub fn Table.accepts(self, reading: [F64]) -> Bool {
   claim result == (reading.size == @ranges.size and every i, x in reading { @ranges[i].accepts(x) })
 
   if reading.size != @ranges.size { return false }
+  if @has_scales { return first_outside_scaled(@ranges, reading) is none }
   if reading.size >= vector_threshold { return accepts_all(@ranges, reading) }
   first_outside(@ranges, reading) is none
 }
@@ -166,8 +206,13 @@ pub fn Table.check(self, reading: [F64]) -> Verdict {
   }
 
   if reading.size != @ranges.size { return :wrong_size }
+  if @has_scales { return verdict(first_outside_scaled(@ranges, reading)) }
   if reading.size >= vector_threshold and accepts_all(@ranges, reading) { return :accepted }
-  if first_outside(@ranges, reading) is some(at) { :outside(at) } else { :accepted }
+  verdict(first_outside(@ranges, reading))
+}
+
+inline fn verdict(outside: Size?) -> Verdict {
+  if outside is some(at) { :outside(at) } else { :accepted }
 }
 
 // With fewer guards than this, calling the vector code costs more than it saves.
@@ -179,9 +224,9 @@ simd fn accepts_all(ranges: [Range], reading: [F64]) -> Bool {
 
   var misses = u64(0)
   for i, x in reading {
-    invariant (misses == 0) == every j in 0..i { ranges[j].accepts(reading[j]) }
+    invariant (misses == 0) == every j in 0..i { ranges[j].accepts_unscaled(reading[j]) }
 
-    misses |= u64(not ranges[i].accepts(x))
+    misses |= u64(not ranges[i].accepts_unscaled(x))
   }
 
   misses == 0
@@ -191,65 +236,20 @@ inline fn first_outside(ranges: [Range], reading: [F64]) -> Size? {
   require ranges.size == reading.size
 
   for i, x in reading {
-    if not ranges[i].accepts(x) { return i }
+    if not ranges[i].accepts_unscaled(x) { return i }
   }
 
   none
 }
 
-// Words that no table packs to. `empty_range` has the position of the first guard that has a NaN
-// for a limit, or accepts no finite number.
-pub type Damaged = odd_size | empty_range(Size)
+fn first_outside_scaled(ranges: [Range], reading: [F64]) -> Size? {
+  require ranges.size == reading.size
 
-Damaged is Shown {
-  fn text(self) -> Text {
-    match self {
-      :odd_size => "the table ends partway through a guard"
-      :empty_range(position) => "guard {position} of the table accepts no number"
-    }
-  }
-}
-
-// Returns the words that a controller stores: for each guard in order, the bits of its lower limit
-// and then those of its upper one.
-pub fn Table.pack(self) -> List<u16> {
-  claim result.size == 2 * @ranges.size
-  claim every i, range in @ranges {
-    result[2 * i] == range.low().bits() and result[2 * i + 1] == range.high().bits()
+  for i, x in reading {
+    if not ranges[i].accepts(x) { return i }
   }
 
-  List.filled_by(2 * @ranges.size, i => {
-    range = @ranges[i / 2]
-    if i % 2 == 0 { range.low().bits() } else { range.high().bits() }
-  })
-}
-
-// Reads what `pack` wrote. There's no checksum, so a flipped bit can give another valid table.
-pub fn Table.unpack(words: [u16]) -> Table fails Damaged {
-  claim fails
-    == (words.size % 2 != 0 or any i in 0..words.size / 2 { range_in(words, i).has_vanished() })
-  claim (fails :odd_size) == (words.size % 2 != 0)
-  claim if fails :empty_range(at) {
-    at < words.size / 2
-      and range_in(words, at).has_vanished()
-      and every i in 0..at { not range_in(words, i).has_vanished() }
-  }
-
-  claim if succeeds {
-    2 * result.ranges.size == words.size
-      and every i, range in result.ranges { range == range_in(words, i) }
-  }
-
-  if words.size % 2 != 0 { fail :odd_size }
-  ranges = List.filled_by(words.size / 2, i => range_in(words, i))
-  if ranges.find_where(range => range.has_vanished()) is some(i) { fail :empty_range(i) }
-  Table { ranges }
-}
-
-fn range_in(words: [u16], position: Size) -> Range {
-  require 2 * position + 1 < words.size
-
-  Range.of(F16.from_bits(words[2 * position]), F16.from_bits(words[2 * position + 1]))
+  none
 }
 
 // Whether the guard accepts some finite 16-bit number.

@@ -152,15 +152,20 @@ fn Number.range(self) -> Range? {
 
 // Why the number's limits leave nothing to accept, or none if they leave something.
 fn Number.refusal(self) -> Refusal? {
-  range = @guard.rounded() catch refusal { return refusal }
-  :decimal(places) = @kind else return none
-  if range.holds_decimal(places) { return none }
+  _ = @packed() catch refusal { return refusal }
+  none
+}
+
+fn Number.packed(self) -> Range fails Refusal {
+  range = @guard.rounded()
+  :decimal(places) = @kind else return range
+  if range.holds_decimal(places) { return range }
 
   was_empty = last_units(@guard.low, places, inward: 1) is some(least)
     and last_units(@guard.high, places, inward: -1) is some(greatest)
     and least > greatest
   reason: RefusalReason = if was_empty { :no_decimal_fits } else { :no_decimal_survives }
-  Refusal { field: @guard.field, reason }
+  fail Refusal { field: @guard.field, reason }
 }
 
 // Whether a whole number of a Decimal's units lies in the range. The products are exact: a 16-bit

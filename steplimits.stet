@@ -2,7 +2,7 @@
 
 pub module
 
-part fields, rules, words
+part fields, packing, rules, words
 
 import half { F16, F16Pair }
 import type_parts { End, Nothing, Optional, Rule }

@@ -18,7 +18,7 @@ pub trait Reading: Owned reads, builds {
 internal type Floors = Map<Text, Limit>
 
 // `is_limited` says whether any rule has been applied to it.
-internal type Number { guard: Guard, kind: Kind, is_limited: Bool = false }
+internal type Number { guard: Guard, kind: Kind, is_limited: Bool = false, tolerance: F64? = none }
 
 type Kind = f64 | f32 | whole | decimal(Places)
 

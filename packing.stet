@@ -1,6 +1,9 @@
-// Makes a table together with a report of what each limit lost.
+// Makes a table whose limits stay within their tolerances, and a report of what each one lost.
 
 part of steplimits
+
+// How far each field's limits may move, by the field's full name and in its own units.
+pub type Tolerances = Map<Text, F64>
 
 // A table, and a line for each of its guards, in order.
 pub data Packing { table: Table, report: List<ReportLine> }
@@ -30,8 +33,18 @@ pub fn Packing.of_record<R: Reading>() -> Packing fails Unreadable | Refusal {
 }
 
 // Packs guards whose fields can hold any F64.
-pub fn Packing.by_hand(guards: [Guard]) -> Packing fails Refusal {
-  Packing.of(guards.map(guard => Number { guard, kind: :f64 }))
+pub fn Packing.by_hand(guards: [Guard], tolerances: Tolerances = Map()) -> Packing fails Refusal {
+  Packing.of(with_tolerances(guards.map(guard => Number { guard, kind: :f64 }), tolerances))
+}
+
+fn with_tolerances(numbers: [Number], tolerances: Tolerances) -> List<Number> fails Refusal {
+  fields = Set.of(numbers.map(number => number.guard.field))
+  for field, tolerance in tolerances {
+    if not fields.has(field) { fail Refusal { field, reason: :no_such_guard } }
+    if not (tolerance >= 0.0) { fail Refusal { field, reason: :bad_tolerance(tolerance) } }
+  }
+
+  numbers.map(number => Number { ..number, tolerance: tolerances.get(number.guard.field) })
 }
 
 fn Packing.of(numbers: [Number]) -> Packing fails Refusal {
@@ -43,6 +56,31 @@ fn Packing.of(numbers: [Number]) -> Packing fails Refusal {
   }
 
   Packing { table: Table.holding(ranges), report }
+}
+
+fn Number.packed_within(self, tolerance: F64) -> Range fails Refusal {
+  if @meeting_on(none, tolerance) is some(range) { return range }
+  @scaled(tolerance)
+    else fail Refusal { field: @guard.field, reason: :tolerance_not_met(tolerance) }
+}
+
+// The number's limits on one scale, or on none, if they meet the tolerance there.
+fn Number.meeting_on(self, scale: Scale?, tolerance: F64) -> Range? {
+  range = try @guard.rounded_on(scale)
+  if @meets(range, tolerance) { range } else { none }
+}
+
+fn Number.meets(self, range: Range, tolerance: F64) -> Bool {
+  loss(@guard.low, range.least()) <= tolerance
+    and loss(@guard.high, range.greatest()) <= tolerance
+    and @first_value_from(range.least()) is some(value)
+    and value <= range.greatest()
+}
+
+// The least finite value that the field can hold and that isn't below `x`.
+fn Number.first_value_from(self, x: F64) -> F64? {
+  value = max(x, -F64.max_value())
+  if value.is_finite() { value } else { none }
 }
 
 fn ReportLine.of(guard: Guard, range: Range) -> ReportLine {

@@ -157,6 +157,7 @@ fn Number.refusal(self) -> Refusal? {
 }
 
 fn Number.packed(self) -> Range fails Refusal {
+  if @tolerance is some(tolerance) { return @packed_within(tolerance) }
   range = @guard.rounded()
   :decimal(places) = @kind else return range
   if range.holds_decimal(places) { return range }

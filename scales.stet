@@ -18,6 +18,9 @@ Scale is Shown {
 // The F64 that's nearest to 10^power.
 pub fn Scale.unit(self) -> F64 { in_units(1.0, @power) }
 
+// What the 16-bit number 0 stands for.
+pub fn Scale.origin(self) -> F64 { in_units(F64(@zero), @power) }
+
 // A scale's first word counts up from this. They're all NaNs as 16-bit floats, so none is a limit.
 const least_unit_word = 0x7f00
 

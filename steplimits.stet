@@ -2,12 +2,12 @@
 
 pub module
 
-part fields, packing, rules, words
+part fields, packing, rules, search, words
 
 import half { F16, F16Pair }
 import type_parts { End, Nothing, Optional, Rule }
 import ./rounding { round_down, round_up }
-import ./scales { value_on, widen }
+import ./scales { max_power, value_on, widen }
 
 must not panic
 
@@ -122,6 +122,11 @@ pub type RefusalReason =
   | no_decimal_fits
   // The range holds Decimals, but none once it's rounded. Only `guards_of` gives this.
   | no_decimal_survives
+  // No packing meets the field's tolerance, which this holds.
+  | tolerance_not_met(F64)
+  // These two are about a tolerance, and `field` has the name that it was given for.
+  | bad_tolerance(F64)
+  | no_such_guard
 
 Refusal is Shown {
   fn text(self) -> Text {
@@ -130,6 +135,9 @@ Refusal is Shown {
       :limit_is_nan => "{@field}: one of its limits isn't a number"
       :no_decimal_fits => "{@field}: no value of its Decimal type lies between its limits"
       :no_decimal_survives => "{@field}: rounding leaves none of the field's values"
+      :tolerance_not_met(tolerance) => "{@field}: no packing meets its tolerance of {tolerance}"
+      :bad_tolerance(tolerance) => "{@field}: a tolerance has to be 0 or more, and not {tolerance}"
+      :no_such_guard => "{@field}: there's a tolerance for this name, but no guard"
     }
   }
 }
@@ -170,12 +178,13 @@ fn Guard.rounded(self) -> Range fails Refusal {
     fail Refusal { field: @field, reason: :limit_is_nan }
   }
 
-  if round_up(@low) is some(low) and round_down(@high) is some(high) {
-    range = Range.of(low, high, none)
-    if not range.has_vanished() { return range }
-  }
+  @rounded_on(none) else fail Refusal { field: @field, reason: :range_vanishes }
+}
 
-  fail Refusal { field: @field, reason: :range_vanishes }
+// Returns none if the range vanishes.
+inline fn Guard.rounded_on(self, scale: Scale?) -> Range? {
+  range = Range.of(try round_up(@low, scale), try round_down(@high, scale), scale)
+  if range.has_vanished() { none } else { range }
 }
 
 // `outside` has the position of the first value that's out of range, which is also its guard's.

@@ -17,13 +17,42 @@ pub trait Reading: Owned reads, builds {
 // A lower limit for each limited number, by its path.
 internal type Floors = Map<Text, Limit>
 
-// `is_limited` says whether any rule has been applied to it.
-internal type Number { guard: Guard, kind: Kind, is_limited: Bool = false, tolerance: F64? = none }
+// `is_limited` says whether any rule has been applied to it. `ends` has the least and the greatest
+// value of its type, if a scale can reach those and they aren't in its guard already.
+internal type Number {
+  guard: Guard,
+  kind: Kind,
+  is_limited: Bool = false,
+  ends: (F64, F64) = (-F64.max_value(), F64.max_value()),
+  tolerance: F64? = none,
+}
 
 type Kind = f64 | f32 | whole | decimal(Places)
 
 // How many digits a Decimal has after its point. The language allows up to 18.
 type Places = Int where 0 <= it <= 18
+
+fn units_in_one(places: Places) -> F64 { F64(10.pow(places)) }
+
+// The least finite value that the field can hold and that isn't below `x`, as a reading gives it.
+fn Number.first_value_from(self, x: F64) -> F64? {
+  value = @kind.at_or_above(max(x, @ends.0))
+  if value <= @ends.1 { value } else { none }
+}
+
+fn Kind.at_or_above(self, x: F64) -> F64 {
+  match self {
+    :f64 => x
+    :f32 => F64(if F64(F32(x)) < x { F32(x).nextafter(F32.infinity()) } else { F32(x) })
+    :whole => x.ceil()
+    :decimal(places) => {
+      // The product can round across a whole number, so its ceiling could be a unit off.
+      nearest = (x * units_in_one(places)).round()
+      units = if nearest / units_in_one(places) < x { nearest + 1.0 } else { nearest }
+      units / units_in_one(places)
+    }
+  }
+}
 
 F64 is Reading {
   fn numbers(path: Str) -> List<Number> { [Number { guard: Guard { field: path }, kind: :f64 }] }
@@ -73,7 +102,11 @@ i16 is Reading {
 }
 
 u32 is Reading {
-  fn numbers(path: Str) -> List<Number> { whole(path, low: 0.0) }
+  fn numbers(path: Str) -> List<Number> {
+    guard = Guard { field: path, low: Limit { value: 0.0 } }
+    [Number { guard, kind: :whole, ends: (0.0, F64(u32.max_value())) }]
+  }
+
   fn sample(path: Str, floors: Floors) -> u32 {
     u32(floor_at(path, floors).to_int_clamped(u32.min_value(), u32.max_value()))
   }
@@ -85,7 +118,11 @@ u64 is Reading {
 }
 
 i32 is Reading {
-  fn numbers(path: Str) -> List<Number> { whole(path) }
+  fn numbers(path: Str) -> List<Number> {
+    ends = (F64(i32.min_value()), F64(i32.max_value()))
+    [Number { guard: Guard { field: path }, kind: :whole, ends }]
+  }
+
   fn sample(path: Str, floors: Floors) -> i32 {
     i32(floor_at(path, floors).to_int_clamped(i32.min_value(), i32.max_value()))
   }
@@ -108,7 +145,14 @@ fn whole(path: Str, low: F64 = -F64.infinity(), high: F64 = F64.infinity()) -> L
 
 every Decimal is Reading {
   fn numbers(path: Str) -> List<Number> {
-    [Number { guard: Guard { field: path }, kind: :decimal(Self.places) }]
+    greatest = F64(Int.max_value()) / units_in_one(Self.places)
+    [
+      Number {
+        guard: Guard { field: path },
+        kind: :decimal(Self.places),
+        ends: (-greatest, greatest),
+      },
+    ]
   }
 
   fn sample(path: Str, floors: Floors) -> Self fails Unreadable {

@@ -25,14 +25,17 @@ ReportLine is Shown {
   }
 }
 
-// Packs the guards that `guards_of` would collect from R.
-pub fn Packing.of_record<R: Reading>() -> Packing fails Unreadable | Refusal {
-  limited = R.numbers("").filter(number => number.is_limited)
+// Packs the guards that `guards_of` would collect from R. A guard gets a scale only if it can't
+// meet its tolerance without one.
+pub fn Packing.of_record<R: Reading>(tolerances: Tolerances = Map()) -> Packing
+    fails Unreadable | Refusal {
+  limited = with_tolerances(R.numbers("").filter(number => number.is_limited), tolerances)
   confirm<R>(limited)
   Packing.of(limited)
 }
 
-// Packs guards whose fields can hold any F64.
+// Packs guards whose fields can hold any F64. A Guard doesn't have its field's type, so a record's
+// have to go through `of_record`.
 pub fn Packing.by_hand(guards: [Guard], tolerances: Tolerances = Map()) -> Packing fails Refusal {
   Packing.of(with_tolerances(guards.map(guard => Number { guard, kind: :f64 }), tolerances))
 }
@@ -60,8 +63,18 @@ fn Packing.of(numbers: [Number]) -> Packing fails Refusal {
 
 fn Number.packed_within(self, tolerance: F64) -> Range fails Refusal {
   if @meeting_on(none, tolerance) is some(range) { return range }
-  @scaled(tolerance)
-    else fail Refusal { field: @guard.field, reason: :tolerance_not_met(tolerance) }
+  field = @guard.field
+  if @has_too_many_digits() { fail Refusal { field, reason: :too_many_digits(tolerance) } }
+  @scaled(tolerance) else fail Refusal { field, reason: :tolerance_not_met(tolerance) }
+}
+
+// With more digits than this, a Decimal just beyond a limit could be the same F64 as the limit.
+const max_digits = 15
+
+fn Number.has_too_many_digits(self) -> Bool {
+  :decimal(places) = @kind else return false
+  too_large = F64(10.pow(max_digits)) / units_in_one(places)
+  [@guard.low.value, @guard.high.value].any(limit => limit.is_finite() and limit.abs() >= too_large)
 }
 
 // The number's limits on one scale, or on none, if they meet the tolerance there.
@@ -73,14 +86,7 @@ fn Number.meeting_on(self, scale: Scale?, tolerance: F64) -> Range? {
 fn Number.meets(self, range: Range, tolerance: F64) -> Bool {
   loss(@guard.low, range.least()) <= tolerance
     and loss(@guard.high, range.greatest()) <= tolerance
-    and @first_value_from(range.least()) is some(value)
-    and value <= range.greatest()
-}
-
-// The least finite value that the field can hold and that isn't below `x`.
-fn Number.first_value_from(self, x: F64) -> F64? {
-  value = max(x, -F64.max_value())
-  if value.is_finite() { value } else { none }
+    and @can_pass(range)
 }
 
 fn ReportLine.of(guard: Guard, range: Range) -> ReportLine {

@@ -160,7 +160,7 @@ fn Number.packed(self) -> Range fails Refusal {
   if @tolerance is some(tolerance) { return @packed_within(tolerance) }
   range = @guard.rounded()
   :decimal(places) = @kind else return range
-  if range.holds_decimal(places) { return range }
+  if @can_pass(range) { return range }
 
   was_empty = last_units(@guard.low, places, inward: 1) is some(least)
     and last_units(@guard.high, places, inward: -1) is some(greatest)
@@ -169,11 +169,9 @@ fn Number.packed(self) -> Range fails Refusal {
   fail Refusal { field: @guard.field, reason }
 }
 
-// Whether a whole number of a Decimal's units lies in the range. The products are exact: a 16-bit
-// float has 11 significant bits, 10^18 has 42, and an F64 has room for 53.
-fn Range.holds_decimal(self, places: Places) -> Bool {
-  units_in_one = F64(10.pow(places))
-  (widen(@low()) * units_in_one).ceil() <= widen(@high()) * units_in_one
+// Whether some finite value that the field can hold lies in the range.
+fn Number.can_pass(self, range: Range) -> Bool {
+  @first_value_from(range.least()) is some(value) and value <= range.greatest()
 }
 
 // Where a number's samples start. Only a float can hold its rounded limit exactly, and the others'

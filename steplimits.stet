@@ -118,12 +118,14 @@ pub data Refusal { field: Text, reason: RefusalReason }
 pub type RefusalReason =
   | range_vanishes
   | limit_is_nan
-  // The range lies between two neighboring Decimals. Only `guards_of` gives this.
+  // The range lies between two neighboring Decimals. Only a record gives this.
   | no_decimal_fits
-  // The range holds Decimals, but none once it's rounded. Only `guards_of` gives this.
+  // The range holds Decimals, but none once it's rounded. Only a record gives this.
   | no_decimal_survives
   // No packing meets the field's tolerance, which this holds.
   | tolerance_not_met(F64)
+  // Only a scale might meet this tolerance, and the field is a Decimal that's too long for one.
+  | too_many_digits(F64)
   // These two are about a tolerance, and `field` has the name that it was given for.
   | bad_tolerance(F64)
   | no_such_guard
@@ -136,6 +138,10 @@ Refusal is Shown {
       :no_decimal_fits => "{@field}: no value of its Decimal type lies between its limits"
       :no_decimal_survives => "{@field}: rounding leaves none of the field's values"
       :tolerance_not_met(tolerance) => "{@field}: no packing meets its tolerance of {tolerance}"
+      :too_many_digits(tolerance) => {
+        why = "a Decimal gets no scale if a limit has over {max_digits} digits"
+        "{@field}: no packing meets its tolerance of {tolerance}, since {why}"
+      }
       :bad_tolerance(tolerance) => "{@field}: a tolerance has to be 0 or more, and not {tolerance}"
       :no_such_guard => "{@field}: there's a tolerance for this name, but no guard"
     }

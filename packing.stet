@@ -31,7 +31,7 @@ pub fn Packing.of_record<R: Reading>(tolerances: Tolerances = Map()) -> Packing
     fails Unreadable | Refusal {
   limited = with_tolerances(R.numbers("").filter(number => number.is_limited), tolerances)
   confirm<R>(limited)
-  Packing.of(limited)
+  Packing.of(measured<R>(limited))
 }
 
 // Packs guards whose fields can hold any F64. A Guard doesn't have its field's type, so a record's

@@ -107,7 +107,7 @@ fn limit_at(end: End, kind: Kind, inward: F64) -> Limit? {
 // A constant's text can differ from its value. That of "const x: F32 = 0.50000001" is "0.50000001",
 // even where it limits an F64, and that of an F32 sum is worked out as an F64.
 fn confirm<R: Reading>(limited: [Number]) fails Unreadable | Refusal {
-  floors = Map.of(limited, number => (number.guard.field, number.floor()))
+  floors = floors_of(limited)
   _ = R.sample("", floors) catch problem {
     refusals = limited.filter_map(number => number.refusal())
     if refusals.any(refusal => refusal.field == problem.field) { fail refusals[0] }
@@ -174,6 +174,10 @@ fn Number.can_pass(self, range: Range) -> Bool {
   @first_value_from(range.least()) is some(value) and value <= range.greatest()
 }
 
+fn floors_of(limited: [Number]) -> Floors {
+  Map.of(limited, number => (number.guard.field, number.floor()))
+}
+
 // Where a number's samples start. Only a float can hold its rounded limit exactly, and the others'
 // own limits may have lost digits as F64s if they're far below what a table holds.
 fn Number.floor(self) -> Limit {
@@ -195,4 +199,44 @@ fn allows<R: Reading>(floors: Floors, field: Str, value: F64) -> Bool {
   moved[field] = Limit { value }
   _ = R.sample("", moved) catch _ { return false }
   true
+}
+
+// Returns the numbers with the limits that the record really has. `confirm` lets a constant's text
+// be off by less than a 16-bit step, but a scale's steps can be far smaller.
+fn measured<R: Reading>(confirmed: [Number]) -> List<Number> {
+  floors = floors_of(confirmed)
+  confirmed.map(number => {
+    if not number.is_float() { return number }
+    low = number.measure<R>(floors, number.guard.low, outward: -F64.infinity())
+    high = number.measure<R>(floors, number.guard.high, outward: F64.infinity())
+    Number { ..number, guard: Guard { field: number.guard.field, low, high } }
+  })
+}
+
+// Finds where the record stops allowing a float, on the side of one limit.
+fn Number.measure<R: Reading>(self, floors: Floors, limit: Limit, outward: F64) -> Limit {
+  field = @guard.field
+  last = if limit.is_open { @step(limit.value, -outward) } else { limit.value }
+  if allows<R>(floors, field, last) {
+    if last == outward or not allows<R>(floors, field, @step(last, outward)) { return limit }
+  }
+
+  floor = @floor()
+  var inside = if floor.is_open { @step(floor.value, F64.infinity()) } else { floor.value }
+  if allows<R>(floors, field, outward) { return Limit { value: outward } }
+
+  // Each pass halves the number of F64s between the two.
+  var outside = outward
+  for _ in 0..64 {
+    middle = F64.from_ordered_bits(u64((i128(inside.ordered_bits()) + outside.ordered_bits()) / 2))
+    if allows<R>(floors, field, middle) { inside = middle } else { outside = middle }
+  }
+
+  value = if limit.is_open { outside } else { inside }
+  Limit { value: if @kind is :f32 { F64(F32(value)) } else { value }, is_open: limit.is_open }
+}
+
+// The next value of a float field's type.
+fn Number.step(self, x: F64, toward: F64) -> F64 {
+  if @kind is :f32 { F64(F32(x).nextafter(F32(toward))) } else { x.nextafter(toward) }
 }

@@ -27,6 +27,8 @@ fn Number.scaled(self, tolerance: F64) -> Range? {
 }
 
 fn Number.scaled_by(self, power: Power, tolerance: F64) -> Range? {
+  if @guard.is_out_of_reach(power, tolerance) { return none }
+
   // The zeros in `first..end` lie between the limits.
   first = zero_count.partition_point(n => not @guard.low.floors(scale_numbered(power, n).origin()))
   end = zero_count.partition_point(n => @guard.high.caps(scale_numbered(power, n).origin()))
@@ -46,6 +48,14 @@ fn Number.scaled_by(self, power: Power, tolerance: F64) -> Range? {
   none
 }
 
+// Whether a limit lies more than the tolerance beyond every finite value that a unit can give.
+fn Guard.is_out_of_reach(self, power: Power, tolerance: F64) -> Bool {
+  least = value_on(Scale { power, zero: i16.min_value() }, F16.from_f64(least_finite))
+  greatest = value_on(Scale { power, zero: i16.max_value() }, F16.from_f64(-least_finite))
+  (not @low.floors(-F64.infinity()) and least - @low.value > tolerance)
+    or (not @high.caps(F64.infinity()) and @high.value - greatest > tolerance)
+}
+
 // Searches every 32nd zero in `start..end`, which lie between the limits. Each is further from the
 // lower limit than the last and nearer to the upper one, so neither packed limit ever goes down.
 fn Number.slide(self, power: Power, start: Size, end: Size, tolerance: F64) -> Range? {
@@ -60,12 +70,13 @@ fn Number.slide(self, power: Power, start: Size, end: Size, tolerance: F64) -> R
     // Skips the zeros whose upper limits lose too much, or stop short of the field's next value.
     needed = try @first_value_from(range.least())
     next = n + widest_gap
-    n = next
-      + widest_gap * ((end - n - 1) / widest_gap).partition_point(step => {
-        scale = scale_numbered(power, next + widest_gap * step)
-        some(high) = round_down(@guard.high, scale) else return true
-        value_on(scale, high) < needed or loss(@guard.high, value_on(scale, high)) > tolerance
-      })
+    skipped = ((end - n - 1) / widest_gap).partition_point(step => {
+      scale = scale_numbered(power, next + widest_gap * step)
+      some(high) = round_down(@guard.high, scale) else return true
+      value_on(scale, high) < needed or loss(@guard.high, value_on(scale, high)) > tolerance
+    })
+
+    n = next + widest_gap * skipped
   }
 
   none

@@ -125,7 +125,7 @@ test "a range that's cut off at both ends" {
 
 // With a unit of 10^-5, the upper limit only reaches 0.9 if the zero is 24,496 or more.
 test "the zero moves on until a value of the field passes" {
-  guard = Guard { field: "x", low: Limit { value: -0.05 }, high: Limit { value: 0.95 } }
+  guard = Guard { field: "x", low: Limit { value: -0.05 }, high: Limit { value: each(0.9, 0.95) } }
   tenths = Number { guard, kind: :decimal(1), ends: (0.9, 1.0) }
   expect tenths.scaled(F64.infinity()) is some(range)
     and range.accepts(0.9)

@@ -37,10 +37,27 @@ pub fn Packing.of_record<R: Reading>(tolerances: Tolerances = Map()) -> Packing
 // Packs guards whose fields can hold any F64. A Guard doesn't have its field's type, so a record's
 // have to go through `of_record`.
 pub fn Packing.by_hand(guards: [Guard], tolerances: Tolerances = Map()) -> Packing fails Refusal {
+  claim if succeeds {
+    result.table.ranges.size == guards.size and every i, guard in guards {
+      is_packing_of(result.table.ranges[i], guard, tolerances.get(guard.field))
+    }
+  }
+
+  claim if tolerances.is_empty() {
+    succeeds == every guard in guards { has_room(guard) }
+  }
+
   Packing.of(with_tolerances(guards.map(guard => Number { guard, kind: :f64 }), tolerances))
 }
 
 fn with_tolerances(numbers: [Number], tolerances: Tolerances) -> List<Number> fails Refusal {
+  claim if tolerances.is_empty() { succeeds }
+  claim if succeeds {
+    result.size == numbers.size and every i, number in numbers {
+      identical(result[i], Number { ..number, tolerance: tolerances.get(number.guard.field) })
+    }
+  }
+
   fields = Set.of(numbers.map(number => number.guard.field))
   for field, tolerance in tolerances {
     if not fields.has(field) { fail Refusal { field, reason: :no_such_guard } }
@@ -51,6 +68,16 @@ fn with_tolerances(numbers: [Number], tolerances: Tolerances) -> List<Number> fa
 }
 
 fn Packing.of(numbers: [Number]) -> Packing fails Refusal {
+  claim if succeeds {
+    result.table.ranges.size == numbers.size and every i, number in numbers {
+      is_packing_of(result.table.ranges[i], number.guard, number.tolerance)
+    }
+  }
+
+  claim if every number in numbers { number.tolerance is none and number.kind is :f64 } {
+    succeeds == every number in numbers { has_room(number.guard) }
+  }
+
   var ranges = List<Range>(), report = List<ReportLine>()
   for number in numbers {
     range = number.packed()
@@ -62,6 +89,9 @@ fn Packing.of(numbers: [Number]) -> Packing fails Refusal {
 }
 
 fn Number.packed_within(self, tolerance: F64) -> Range fails Refusal {
+  claim if succeeds { is_packing_of(result, @guard, tolerance) }
+  claim if fails Refusal { field, .. } { field == @guard.field }
+
   if @meeting_on(none, tolerance) is some(range) { return range }
   field = @guard.field
   if @has_too_many_digits() { fail Refusal { field, reason: :too_many_digits(tolerance) } }
@@ -79,6 +109,8 @@ fn Number.has_too_many_digits(self) -> Bool {
 
 // The number's limits on one scale, or on none, if they meet the tolerance there.
 fn Number.meeting_on(self, scale: Scale?, tolerance: F64) -> Range? {
+  claim if result is some(range) { is_rounded(range, @guard) and @meets(range, tolerance) }
+
   range = try @guard.rounded_on(scale)
   if @meets(range, tolerance) { range } else { none }
 }
@@ -98,4 +130,16 @@ fn ReportLine.of(guard: Guard, range: Range) -> ReportLine {
 // A side with no limit is an infinity, and subtracting it from itself would give a NaN.
 fn loss(limit: Limit, packed: F64) -> F64 {
   if packed == limit.value { 0.0 } else { (packed - limit.value).abs() }
+}
+
+// Whether a range is its guard's limits, rounded, and is within the tolerance or else has no scale.
+spec fn is_packing_of(range: Range, guard: Guard, tolerance: F64?) -> Bool {
+  if not is_rounded(range, guard) { return false }
+  some(most) = tolerance else return range.scale() is none
+  is_within(guard.low.value, range.least(), most)
+    and is_within(guard.high.value, range.greatest(), most)
+}
+
+spec fn is_within(limit: F64, packed: F64, tolerance: F64) -> Bool {
+  packed == limit or (packed - limit).abs() <= tolerance
 }

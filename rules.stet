@@ -157,6 +157,10 @@ fn Number.refusal(self) -> Refusal? {
 }
 
 fn Number.packed(self) -> Range fails Refusal {
+  claim if succeeds { is_packing_of(result, @guard, @tolerance) }
+  claim if fails Refusal { field, .. } { field == @guard.field }
+  claim if @tolerance is none and @kind is :f64 { succeeds == has_room(@guard) }
+
   if @tolerance is some(tolerance) { return @packed_within(tolerance) }
   range = @guard.rounded()
   :decimal(places) = @kind else return range

@@ -19,6 +19,8 @@ fn scale_numbered(power: Power, n: Int) -> Scale {
 
 // Returns the number's limits on a scale that meets the tolerance, or none if no scale does.
 fn Number.scaled(self, tolerance: F64) -> Range? {
+  claim if result is some(range) { is_rounded(range, @guard) and @meets(range, tolerance) }
+
   for power in -max_power..=max_power {
     if @scaled_by(power, tolerance) is some(range) { return range }
   }
@@ -27,6 +29,8 @@ fn Number.scaled(self, tolerance: F64) -> Range? {
 }
 
 fn Number.scaled_by(self, power: Power, tolerance: F64) -> Range? {
+  claim if result is some(range) { is_rounded(range, @guard) and @meets(range, tolerance) }
+
   if @guard.is_out_of_reach(power, tolerance) { return none }
 
   // The zeros in `first..end` lie between the limits.
@@ -60,6 +64,8 @@ fn Guard.is_out_of_reach(self, power: Power, tolerance: F64) -> Bool {
 // lower limit than the last and nearer to the upper one, so neither packed limit ever goes down.
 fn Number.slide(self, power: Power, start: Size, end: Size, tolerance: F64) -> Range? {
   require end <= zero_count
+
+  claim if result is some(range) { is_rounded(range, @guard) and @meets(range, tolerance) }
 
   var n = start
   while n < end {

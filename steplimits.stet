@@ -2,7 +2,7 @@
 
 pub module
 
-part fields, packing, rules, search, words
+part fields, packing, rules, search, words, proofs/words
 
 import half { F16, F16Pair }
 import type_parts { End, Nothing, Optional, Rule }
@@ -163,7 +163,7 @@ pub fn Table.of(guards: [Guard]) -> Table fails Refusal {
 
   claim if succeeds {
     result.ranges.size == guards.size and every i, guard in guards {
-      is_safe(result.ranges[i], guard) and is_nearest(result.ranges[i], guard)
+      is_rounded(result.ranges[i], guard) and result.ranges[i].scale() is none
     }
   }
 
@@ -176,9 +176,7 @@ fn Guard.rounded(self) -> Range fails Refusal {
   claim fails == not has_room(self)
   claim if fails Refusal { field, reason } { field == @field and reason == reason_to_refuse(self) }
 
-  claim if succeeds {
-    is_safe(result, self) and is_nearest(result, self) and not result.has_vanished()
-  }
+  claim if succeeds { is_rounded(result, self) and result.scale() is none }
 
   if @low.value.is_nan() or @high.value.is_nan() {
     fail Refusal { field: @field, reason: :limit_is_nan }
@@ -189,6 +187,8 @@ fn Guard.rounded(self) -> Range fails Refusal {
 
 // Returns none if the range vanishes.
 inline fn Guard.rounded_on(self, scale: Scale?) -> Range? {
+  claim if result is some(range) { is_rounded(range, self) and range.scale() == scale }
+
   range = Range.of(try round_up(@low, scale), try round_down(@high, scale), scale)
   if range.has_vanished() { none } else { range }
 }
@@ -280,6 +280,10 @@ spec fn reason_to_refuse(guard: Guard) -> RefusalReason {
   }
 }
 
+spec fn is_rounded(range: Range, guard: Guard) -> Bool {
+  is_safe(range, guard) and is_nearest(range, guard) and not range.has_vanished()
+}
+
 // Whether the range accepts nothing that the guard rejects.
 spec fn is_safe(range: Range, guard: Guard) -> Bool {
   every x: F64 {
@@ -287,9 +291,9 @@ spec fn is_safe(range: Range, guard: Guard) -> Bool {
   }
 }
 
-// Whether the range gives up no 16-bit number that the guard accepts.
+// Whether the range gives up no value on its scale that the guard accepts.
 spec fn is_nearest(range: Range, guard: Guard) -> Bool {
   every x: F16 {
-    if guard.accepts(widen(x)) { range.accepts(widen(x)) }
+    if guard.accepts(value_on(range.scale(), x)) { range.accepts(value_on(range.scale(), x)) }
   }
 }

@@ -20,6 +20,13 @@ Damaged is Shown {
 // if it has one, the bits of its lower limit and then those of its upper one.
 pub fn Table.pack(self) -> List<u16> {
   claim result == words_for(@ranges)
+  claim result.size % 2 == 0 and ranges_before(result, result.size / 2) == @ranges
+  claim every pair in 0..result.size / 2 { not is_damaged(result, pair) }
+  claim if not @has_scales {
+    result.size == 2 * @ranges.size and every i, range in @ranges {
+      result[2 * i] == range.low().bits() and result[2 * i + 1] == range.high().bits()
+    }
+  }
 
   var words = List<u16>()
   words.reserve(2 * @ranges.size)
@@ -30,6 +37,11 @@ pub fn Table.pack(self) -> List<u16> {
     }
 
     words.extend([range.low().bits(), range.high().bits()])
+  }
+
+  proof reads_back(words, @ranges)
+  if not @has_scales {
+    proof two_words_each(@ranges)
   }
 
   words
@@ -52,19 +64,27 @@ pub fn Table.unpack(words: [u16]) -> Table fails Damaged {
   }
 
   if words.size % 2 != 0 { fail :odd_size }
+  proof no_unit_is_a_limit()
 
   // Most tables have no scales, and this way of reading those is vectorized.
   plain = List.filled_by(words.size / 2, pair => limits_at(words, pair))
   if plain.count(range => range.has_vanished()) == 0 {
+    prove every pair, range in plain { not range.has_vanished() and scale_at(words, pair) is none }
+    proof reads_plain(words, plain, plain.size)
+    proof writes_back(words, plain.size)
     return Table { ranges: plain, has_scales: false }
   }
 
   var ranges = List<Range>()
   for pair in 0..words.size / 2 {
+    invariant ranges == ranges_before(words, pair)
+    invariant every range in ranges { not range.has_vanished() }
+
     if is_damaged(words, pair) { fail :empty_range(ranges.size) }
     if scale_at(words, pair) is none { ranges.push(range_at(words, pair)) }
   }
 
+  proof writes_back(words, words.size / 2)
   Table.holding(ranges)
 }
 

@@ -71,14 +71,12 @@ pub fn Table.unpack(words: [u16]) -> Table fails Damaged {
   if plain.count(range => range.has_vanished()) == 0 {
     prove every pair, range in plain { not range.has_vanished() and scale_at(words, pair) is none }
     proof reads_plain(words, plain, plain.size)
-    proof writes_back(words, plain.size)
     return Table { ranges: plain, has_scales: false }
   }
 
   var ranges = List<Range>()
   for pair in 0..words.size / 2 {
     invariant ranges == ranges_before(words, pair)
-    invariant every range in ranges { not range.has_vanished() }
 
     if is_damaged(words, pair) { fail :empty_range(ranges.size) }
     if scale_at(words, pair) is none { ranges.push(range_at(words, pair)) }

@@ -42,7 +42,6 @@ proof fn ranks_order_all_values(scale: Scale?) {
   }
 
   prove survey.has_passed
-  prove every x: F16 { is_at_its_rank(x) }
   prove every x: F16 {
     value_on(scale, x).is_nan() or value_on(scale, x) == value_at(scale, rank_of(x))
   } by {

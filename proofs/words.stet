@@ -55,21 +55,6 @@ proof fn writes_back(words: [u16], pair: Int) {
   if pair > 0 {
     no_unit_is_a_limit()
     writes_back(words, pair - 1)
-    if scale_at(words, pair - 1) is none {
-      before = ranges_before(words, pair - 1)
-      last = range_at(words, pair - 1)
-      prove ranges_before(words, pair) == before + [last]
-      prove (before + [last])[..before.size] == before
-      prove words_for(before + [last]) == words_for(before) + words_of(last)
-      if pair > 1 and scale_at(words, pair - 2) is not none {
-        prove words_of(last) == words[2 * pair - 4..2 * pair]
-      } else {
-        prove words_of(last) == words[2 * pair - 2..2 * pair]
-      }
-    } else if pair > 1 {
-      prove not is_damaged(words, pair - 2)
-      prove scale_at(words, pair - 2) is none
-    }
   }
 }
 

@@ -30,7 +30,6 @@ ReportLine is Shown {
 pub fn Packing.of_record<R: Reading>(tolerances: Tolerances = Map()) -> Packing
     fails Unreadable | Refusal {
   limited = with_tolerances(R.numbers("").filter(number => number.is_limited), tolerances)
-  confirm<R>(limited)
   Packing.of(measured<R>(limited))
 }
 

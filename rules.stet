@@ -107,19 +107,27 @@ fn limit_at(end: End, kind: Kind, inward: F64) -> Limit? {
 // A constant's text can differ from its value. That of "const x: F32 = 0.50000001" is "0.50000001",
 // even where it limits an F64, and that of an F32 sum is worked out as an F64.
 fn confirm<R: Reading>(limited: [Number]) fails Unreadable | Refusal {
-  floors = floors_of(limited)
+  floors = allowed_floors<R>(limited)
+  for number in limited {
+    if number.is_float() { confirm_edges<R>(floors, number.guard) }
+  }
+}
+
+// Returns each number's floor, once the record has been built from them.
+fn allowed_floors<R: Reading>(limited: [Number]) -> Floors fails Unreadable | Refusal {
+  floors = Map.of(limited, number => (number.guard.field, number.floor()))
   _ = R.sample("", floors) catch problem {
     refusals = limited.filter_map(number => number.refusal())
     if refusals.any(refusal => refusal.field == problem.field) { fail refusals[0] }
     fail problem
   }
 
-  for number in limited {
-    if not number.is_float() { continue }
-    guard = number.guard
-    if guard.edges().any(x => allows<R>(floors, guard.field, x) != guard.accepts(x)) {
-      fail Unreadable { field: guard.field, reason: :misread }
-    }
+  floors
+}
+
+fn confirm_edges<R: Reading>(floors: Floors, guard: Guard) fails Unreadable {
+  if guard.edges().any(x => allows<R>(floors, guard.field, x) != guard.accepts(x)) {
+    fail Unreadable { field: guard.field, reason: :misread }
   }
 }
 
@@ -178,10 +186,6 @@ fn Number.can_pass(self, range: Range) -> Bool {
   @first_value_from(range.least()) is some(value) and value <= range.greatest()
 }
 
-fn floors_of(limited: [Number]) -> Floors {
-  Map.of(limited, number => (number.guard.field, number.floor()))
-}
-
 // Where a number's samples start. Only a float can hold its rounded limit exactly, and the others'
 // own limits may have lost digits as F64s if they're far below what a table holds.
 fn Number.floor(self) -> Limit {
@@ -205,15 +209,17 @@ fn allows<R: Reading>(floors: Floors, field: Str, value: F64) -> Bool {
   true
 }
 
-// Returns the numbers with the limits that the record really has. `confirm` lets a constant's text
-// be off by less than a 16-bit step, but a scale's steps can be far smaller.
-fn measured<R: Reading>(confirmed: [Number]) -> List<Number> {
-  floors = floors_of(confirmed)
-  confirmed.map(number => {
+// Refuses what `confirm` does, and returns the numbers with the limits that the record really has.
+// A constant's text may be off by less than a 16-bit step, but a scale's steps can be far smaller.
+fn measured<R: Reading>(limited: [Number]) -> List<Number> fails Unreadable | Refusal {
+  floors = allowed_floors<R>(limited)
+  limited.map(number => {
     if not number.is_float() { return number }
     low = number.measure<R>(floors, number.guard.low, outward: -F64.infinity())
     high = number.measure<R>(floors, number.guard.high, outward: F64.infinity())
-    Number { ..number, guard: Guard { field: number.guard.field, low, high } }
+    guard = Guard { field: number.guard.field, low, high }
+    if guard != number.guard { confirm_edges<R>(floors, number.guard) }
+    Number { ..number, guard }
   })
 }
 

@@ -1,5 +1,7 @@
 import half { F16 }
-import steplimits { Guard, Limit, Reading, Refusal, Table, Unreadable, UnreadableReason, guards_of }
+import steplimits {
+  Guard, Limit, Packing, Reading, Refusal, Table, Unreadable, UnreadableReason, guards_of,
+}
 import ./claimed { Claimed }
 import ./lent { Lent, Withheld }
 
@@ -362,4 +364,27 @@ test "the table and the type agree on every 16-bit value" {
     expect table.accepts([x, 60.0]) == (Vacuum.of(x) is not none)
     expect table.accepts([0.0, x]) == (Hot.of(x) is not none)
   }
+}
+
+fn expect_same_with_a_report<R: Reading>() {
+  plain = ("{Table.of(guards_of<R>()).pack()}") catch problem { "{problem}" }
+  reported = ("{Packing.of_record<R>().table.pack()}") catch problem { "{problem}" }
+  expect reported == plain
+}
+
+test "a record gets the same words or the same refusal with a report" {
+  expect_same_with_a_report<(Layered, Spelled, Counts, Narrow, Wide, Mixed, Plant, Water, Vast)>()
+  expect_same_with_a_report<TooHigh>()
+  expect_same_with_a_report<TooLow>()
+  expect_same_with_a_report<TooHighForF32>()
+  expect_same_with_a_report<Computed>()
+  expect_same_with_a_report<NotHighEnough>()
+  expect_same_with_a_report<NotLowEnough>()
+  expect_same_with_a_report<Pinched>()
+  expect_same_with_a_report<Step>()
+  expect_same_with_a_report<Reversed>()
+  expect_same_with_a_report<Undefined>()
+  expect_same_with_a_report<Related>()
+  expect_same_with_a_report<(NarrowSliver, Frigid, Trickle)>()
+  expect_same_with_a_report<(Trickle, Boiling, TooHigh)>()
 }

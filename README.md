@@ -23,20 +23,62 @@ demo/main.stet is a longer example. Build it with `stet build demo/main.stet -o 
 |-|-|
 | `guards_of<R>()` | Returns a `Guard` for each limited field of R, in the fields' order. It fails with `Unreadable` if some rule can't be packed, and with a `Refusal` if a range such as `3 <= flow <= 2` leaves no R to build, or if rounding leaves a Decimal none of its values. You can also write Guards by hand. |
 | `Table.of(guards)` | Rounds the limits into `table.ranges`. If a guard would be left with no finite number to accept, it fails with a `Refusal` that names the field. |
+| `Packing.of_record<R>(tolerances)` | Makes R's `table` and its `report`. The tolerances can be left out, and the table is then that of `Table.of(guards_of<R>())`. |
+| `Packing.by_hand(guards, tolerances)` | Does the same for guards whose fields can hold any F64. Don't give it what `guards_of` returned, since a Guard doesn't have its field's type. |
 | `table.accepts(reading)` | Checks a reading, which is one F64 for each guard, in the guards' order. |
 | `table.check(reading)` | Does the same, and returns `:accepted`, `:outside(position)` or `:wrong_size`. |
-| `table.pack()` | Returns two 16-bit words for each guard: its lower limit, then its upper one. Both ends are included, and a side with no limit is an infinity. There are no names and no checksum. |
+| `table.pack()` | Returns two 16-bit words for each guard: its lower limit, then its upper one. A guard with a scale has two more ahead of those. Both ends are included, and a side with no limit is an infinity. There are no names and no checksum. |
 | `Table.unpack(words)` | Reads those back. It fails with `Damaged` if no table packs to them. |
+| `table.ranges[i]` | Has a guard's `scale()`, its limits as they're stored, `low()` and `high()`, and those in its own units, `least()` and `greatest()`. |
 
-Safe rounding rejects a few good readings at the edges. Above, a pressure of exactly 3.8 is rejected, since the packed limit is 3.798828125. A 16-bit float has about three digits, and its largest finite value is 65,504.
+Safe rounding rejects a few good readings at the edges. Above, a pressure of exactly 3.8 is rejected, since the packed limit is 3.798828125. A 16-bit float has about three digits, and its largest finite value is 65,504. A report shows what that costs, and a tolerance limits it.
 
 The tables need a controller that compares subnormal numbers exactly. `flow > 0` is packed with the least subnormal as its lower limit, so a controller that treats them as 0 would accept 0.
 
-A check takes about 10 ns for a few guards, and 1.5 ns a guard for a large table (bench/main.stet). The time that `guards_of` takes grows with the square of the number of limited floats. It's 0.3 s for 1,300 of them, and from about 700 it's too much work for a `const`, so call it at run time, or once for each inner record.
+A check takes about 10 ns for a few guards, and 1.5 ns a guard for a large table, or 4 ns if it has scales (bench/main.stet). Finding 1,000 scales takes a few milliseconds. The time that `guards_of` or `Packing.of_record` takes grows with the square of the number of limited floats. It's 0.3 s for 1,300 of them, and from about 700 it's too much work for a `const`, so call it at run time, or once for each inner record.
+
+## Tolerances and the report
+A tolerance says how far a field's limits may move, in its own units. It's given by the field's full name, such as `tank.ph`.
+
+```stet
+import ops/steplimits { Packing }
+
+data Supply { hz: F64, pa: F64 } where 49.95 <= hz <= 50.05, 20000 <= pa <= 110000
+
+const packing = Packing.of_record<Supply>(Map.of_pairs([("hz", 0.0)]))
+
+fn main() {
+  for line in packing.report { Console.print("{line}") }
+  Console.print("{packing.table.accepts([50.05, 60_000.0])}")
+}
+```
+
+```text
+49.95 <= hz <= 50.05 is packed as 49.95 to 50.05, losing 0 and 0, on a scale with unit 0.01 and zero 4995
+20000 <= pa <= 110000 is packed as 20000 to 65504, losing 0 and 44496
+true
+```
+
+Each line is also data, with the original `guard`, the packed limits `least` and `greatest`, `low_loss`, `high_loss` and any `scale`.
+
+- A limit's loss is its difference from its packed value, as 64-bit floats. A side with no limit loses 0.
+- A packing meets a tolerance if neither loss exceeds it, and a finite value that the field can hold still passes.
+- A guard gets a scale only if it has a tolerance that it can't meet without one. If no scale meets it either, the guard is refused by name. So is `coolant < 81.5` with a tolerance of 0, since an excluded limit has to move.
+- A tolerance that's negative or NaN, or names no guard, is refused by that name, ahead of any guard.
+- A Decimal gets no scale if one of its limits, written with all of its places, has more than 15 digits.
+
+## Scales, for a controller
+A scale has a unit, which is a power of ten from 10^-9 to 10^9, and a zero, from -32,768 to 32,767. On it, the 16-bit number h stands for (zero + h) × unit, worked out exactly and rounded once to the nearest 64-bit float. To stay safe, a controller has to:
+1. Look at each guard's first word as bits. From 0x7f00, for a unit of 10^-9, to 0x7f12, for 10^9, it starts a scale. The next word is the zero, in two's complement, and the two after that are the limits. Refuse the table if those are missing. Never give a table with scales to a controller that expects two words a guard.
+2. Add the zero to each limit in 64-bit floats, which is exact. Subnormal limits count here too.
+3. Multiply the sum by the unit if that's 1 or more. Otherwise **divide** by the whole power of ten, so by 100 for a unit of 0.01. Multiplying by 0.01 rounds twice, and can move a limit to its unsafe side. So can working in 32-bit floats.
+4. Compare each reading with those two results, as a 64-bit float in the field's own units. Don't convert the reading to the scale, since that can round a bad one onto a limit.
+
+So 0x7f07, 0x1388, 0xc500, 0x4500 is (5000 - 5) / 100 to (5000 + 5) / 100. A controller with no 64-bit floats has to be given those results in a form that it has, with the lower one rounded up and the upper one down, which may lose more than the tolerance.
 
 ## Declaring limits
 - A rule compares one field with numbers or named constants, by `<`, `<=`, `>`, `>=` or `==`. The field can be a float, an integer or a Decimal with up to 11 places.
-- A Decimal's rounded limits have to hold one of its values. With one place, `7.3 <= ph <= 7.4` is refused, since 7.30078125 to 7.3984375 holds neither 7.3 nor 7.4. A Guard that's written by hand has no type, so it isn't checked for this.
+- A Decimal's rounded limits have to hold one of its values. With one place and no tolerance, `7.3 <= ph <= 7.4` is refused, since 7.30078125 to 7.3984375 holds neither 7.3 nor 7.4. A Guard that's written by hand has no type, so it isn't checked for this.
 - Arithmetic on integers is fine in a limit. Other arithmetic has to go in a constant that's made of untyped numbers, as in `const trip = 81.5 - 5.0`, or the rule is refused.
 - Rules on a field's type count too, as in `type Celsius = F64 where it > -273.15`, and so do those of an inner record, whose fields are named like `pump.pressure`.
 - A field with no rule gets no guard. Besides numbers, it can be a Text, a Bool, a Moment, a Duration, a variant whose cases hold nothing, an optional or a List.
@@ -44,25 +86,36 @@ A check takes about 10 ns for a few guards, and 1.5 ns a guard for a large table
 - A record with private fields needs the line `pub R is steplimits.Reading { may read, build }`. It's refused if that line skips a field, whose type might have rules.
 
 ## What's proved
-For any list of guards:
-- A reading that the packed check accepts is accepted by those guards, including after packing and unpacking. So is any number between a guard's two stored words, for a controller that compares with them itself.
-- Each packed limit is the nearest 16-bit value on its safe side, so a good reading that's made of 16-bit values is never rejected.
-- `Table.of` refuses a table exactly when one of its guards accepts no finite 16-bit number. The refusal has the first such guard's field, and says whether a limit was a NaN.
+For any list of guards, with or without tolerances:
+- A reading that the packed check accepts is accepted by those guards, including after packing and unpacking.
+- Each packed limit is the nearest value on its safe side, of the 16-bit values or of those on its guard's scale.
+- No limit in a table loses more than its tolerance, and a guard with no tolerance gets no scale.
 - `check` accepts what `accepts` does, and `:outside` has the first value that's out of range.
-- Packing a table and unpacking it gives the same limits in the same order.
-- Unpacking changes no word. It fails exactly when there's an odd number of words, or a pair has no finite number between its two.
-- Rounding, checking, packing and unpacking never panic.
+- Packing a table and unpacking it gives the same scales and limits in the same order.
+- Unpacking changes no word. It fails exactly when there's an odd number of words, or some pair is neither limits with a finite number between them nor a scale that's followed by such limits.
+- Rounding, finding a scale, checking, packing and unpacking never panic.
 
-The proofs take the value of a 16-bit pattern from the standard library, and rest on a survey of all 65,536 that the build runs. They start from Guards, so they don't show that `guards_of` read a record correctly.
+With no tolerances:
+- Any number between a guard's two stored words is accepted by that guard, for a controller that compares with them itself.
+- A good reading that's made of 16-bit values is never rejected.
+- `Table.of` refuses a table exactly when one of its guards accepts no finite 16-bit number. The refusal has the first such guard's field, and says whether a limit was a NaN.
+
+The proofs take the value of a 16-bit pattern from the standard library, and rest on a survey of all 65,536 that the build runs. They take what it stands for on a scale from this package's own formula, and don't say when a guard with a tolerance is refused. Both of those are only tested. They start from Guards, so they don't show that a record was read correctly.
 
 ## What's checked at run time
-Each call of `guards_of` tries its guards on the record itself, even if one of them would vanish.
+Each call of `guards_of` or `Packing.of_record` tries its guards on the record itself, even if one of them would vanish.
 - The record has to agree with each float field's guard about the 16-bit values on both sides of its limits. For a guard that doesn't vanish, it's proved that any range which agrees on those four values agrees on all 65,536. The code that builds the record to ask it is only tested.
+- `Packing.of_record` also finds the exact value at which the record stops allowing each float, and packs that as its limit.
 - For an integer or a Decimal, the record only has to accept one value, at or above the lower limit. So its upper limit isn't confirmed.
 
 ## What's only tested
 - Collecting the guards from a record, and refusing the rules that aren't limits. The guards of each integer type, and of a Decimal with two places, are compared with the type itself on 132,001 values, which cover every 8-bit and 16-bit integer. So is each comparison in a generic record, on the values near 0.
 - That a record's table accepts some value of each field, and that a Decimal is refused as vanishing only if none of its values would pass. Generated narrow ranges, of integers and of Decimals with 0 to 11 places, are compared with trying each of their values.
+- That a guard is refused for its tolerance only if no packing would meet it, and that a value of its field's type passes on a scale. For drawn guards of each kind of number, the search is compared with trying all 65,536 zeros of a unit, at the least tolerance that any meets and just below it.
+- That a guard gets no scale if it can do without, which refusal comes first when there are tolerances, and the rule on a Decimal's 15 digits.
+- That a value on a scale is rounded only once, by comparing it with the exact value in decimal digits, and which words stand for which scale.
+- The report.
 - That the rounding follows IEEE 754's definition, in every gap between two 16-bit values.
 - The wording of messages.
-- That the package works for an importer. test/importer.sh adds it to a new project, releases and runs the example above, and runs the tests in tests/ from there.
+- That the package works for an importer. test/importer.sh adds it to a new project, releases and runs the examples above, and runs the tests in tests/ from there.
+- That 1,000 guards get their scales in under a second, and in a `const` (test/many_scales.sh).

@@ -10,7 +10,7 @@ cd "$importer"
 stet new . tool empty
 stet add "$package" ops/steplimits
 
-# README.md's example is its only indented block. It has to pass a release, and do what its
+# README.md's first example is its only indented block. It has to pass a release, and do what its
 # comments say.
 sed -n 's/^    //p' "$package/README.md" > src/main.stet
 words=$(sed -n 's|^const words = .*  // ||p' src/main.stet)
@@ -21,6 +21,14 @@ END
 stet release -o out/example
 out/example > printed
 printf '%s\n' 'true' 'needs coolant < 81.5' | diff - printed
+
+# Its second example is fenced, and so is what that prints.
+fenced() { sed -n "/^\`\`\`$1\$/,/^\`\`\`\$/p" "$package/README.md" | sed '1d;$d'; }
+rm src/main.tests
+fenced stet > src/main.stet
+stet release -o out/report
+out/report > printed
+fenced text | diff - printed
 
 # Generic code is only compiled for the types that are used, and tests/ uses every type of field.
 mkdir tests

@@ -1,10 +1,10 @@
 # Notes
 
 ## Open questions
-None.
+- May a site loosen a record's limit, as with `pressure <= 4` where the record has `pressure <= 3.8`? The ticket on site limits says that a guard "takes on the site's limits", and its cases only tighten. Loosening would pass readings that the record rejects, against SPEC.md and rules 1 and 5, so such a guard is refused by name, as `looser_than_record`. If sites have to loosen limits, those rules need to change first.
 
 ## Rules that must always hold
-1. A reading that the packed check accepts is always accepted by the original limits, on any scale.
+1. A reading that the packed check accepts is always accepted by the original limits, on any scale. Those are the record's own, whatever limits a site gives.
 2. Each packed limit is the nearest 16-bit value on its safe side, no further. If its guard has a scale, that's the nearest value on the scale.
 3. A guard whose range would vanish is refused, and the refusal names the field.
 4. Packing a table and unpacking it gives the same scales and limits in the same order.
@@ -14,6 +14,9 @@ None.
 8. No limit in a table loses more than its field's tolerance.
 9. A guard is refused for its tolerance only if no packing that's allowed would meet it.
 10. A guard gets a scale only if it has a tolerance that it can't meet without one, and the same input always gives the same words.
+11. The packed check accepts no reading that a site's limits reject.
+12. A field with no site limits gets the same words and report line as if there were none for any field.
+13. Site limits never change which guards a table has, or their positions.
 
 ## Other rules
 - A NaN reading is always rejected. An infinite one is accepted on a side that has no limit.
@@ -27,7 +30,7 @@ None.
 - A limit is refused as `misread` if it's a named constant that the compiler reports a little off, and that would change a table with no scales. That takes an F32 constant, or an F64 one on an F32 field. Writing the number in the rule mends it. If it's off by less, scales, losses and the report go by the limit that the record really has, as a value of the field's type.
 - A Decimal's range that holds 16-bit numbers but none of the Decimal's own, such as `2.1 < flow < 2.2` with one place, is refused by `guards_of`, as `no_decimal_fits`. One that only loses its Decimals to rounding is refused as `no_decimal_survives`, and one that holds no 16-bit number as `range_vanishes`.
 - A record or a distinct type that holds its own type is refused.
-- A guard with a tolerance is always refused for that tolerance, even if its range is empty or a limit is a NaN.
+- A guard with a tolerance is always refused for that tolerance, even if its range is empty or a limit is a NaN. But site limits that can't be used are refused for their own reason.
 - Of several bad tolerances, the first that was given is named. That comes after a rule that isn't a plain limit, and ahead of `misread`. A field with no rule has no guard, so a tolerance for it is refused.
 - A tolerance can be infinite, and -0 counts as 0. If guards that are written by hand share a name, its tolerance holds for each.
 - A loss is measured from the guard's limit. So an integer's `n < 10` loses nothing at 9, and the ends of its type that the guard has, such as a u32's 0, are held to the tolerance too.
@@ -35,3 +38,8 @@ None.
 - A guard that's written by hand can hold any F64. A record's field can hold only the values of its type, so a scale has to pass an F32, an integer in its type's range, or a Decimal.
 - A guard gets the first scale that's found to meet its tolerance, which has the smallest unit that can. Another might lose less.
 - A scale with no limits after it is damaged as `empty_range`, unless the number of words is odd, which is always `odd_size`.
+- Of several bad names in site limits, the one that first appears earliest is refused, so `a, unknown, a` names `a`. That comes ahead of `misread`. A name with no guard is refused for that, even if it's given twice.
+- In site limits, an included infinity on its own side is a side that's left out. A name with both sides left out changes nothing, but still has to be a guard's, and be given once.
+- A site's limit is compared with the guard's as the report gives it, so `coolant <= 81.5` is looser than `coolant < 81.5`, and a u8's `duty <= 300` is looser than its type's 255. If a guard has both a NaN and a looser limit, it's refused for the NaN.
+- On an integer field, a site's `n < 10` or `n <= 9.5` becomes `n <= 9`. If that leaves no integer, the guard is refused as `no_integer_fits`.
+- On an F32 field, a site's limit isn't looser if it's the record's once it's rounded to an F32. The guard gets the stricter of the two, as F64s.

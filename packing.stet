@@ -27,10 +27,15 @@ ReportLine is Shown {
 
 // Packs the guards that `guards_of` would collect from R. A guard gets a scale only if it can't
 // meet its tolerance without one.
-pub fn Packing.of_record<R: Reading>(tolerances: Tolerances = Map()) -> Packing
-    fails Unreadable | Refusal {
+//
+// Each of `site_limits` tightens the guard of its name before that's rounded. A side that it leaves
+// out stays as R has it, and one that's looser than R's is refused.
+pub fn Packing.of_record<R: Reading>(
+  tolerances: Tolerances = Map(),
+  site_limits: [Guard] = [],
+) -> Packing fails Unreadable | Refusal {
   limited = with_tolerances(R.numbers("").filter(number => number.is_limited), tolerances)
-  Packing.of(measured<R>(limited))
+  Packing.of(measured<R>(with_site_limits(limited, site_limits)))
 }
 
 // Packs guards whose fields can hold any F64. A Guard doesn't have its field's type, so a record's
@@ -79,9 +84,10 @@ fn Packing.of(numbers: [Number]) -> Packing fails Refusal {
 
   var ranges = List<Range>(), report = List<ReportLine>()
   for number in numbers {
-    range = number.packed()
+    tuned = number.at_site()
+    range = tuned.packed()
     ranges.push(range)
-    report.push(ReportLine.of(number.guard, range))
+    report.push(ReportLine.of(tuned.guard, range))
   }
 
   Packing { table: Table.holding(ranges), report }

@@ -158,9 +158,9 @@ fn Number.range(self) -> Range? {
   @guard.rounded() catch _ { none }
 }
 
-// Why the number's limits leave nothing to accept, or none if they leave something.
+// Why the number can't go in a table, or none if it can.
 fn Number.refusal(self) -> Refusal? {
-  _ = @packed() catch refusal { return refusal }
+  _ = (@at_site().packed()) catch refusal { return refusal }
   none
 }
 

@@ -2,7 +2,7 @@
 
 pub module
 
-part fields, packing, rules, search, words, proofs/words
+part fields, packing, rules, search, site, words, proofs/words
 
 import half { F16, F16Pair }
 import type_parts { End, Nothing, Optional, Rule }
@@ -129,6 +129,11 @@ pub type RefusalReason =
   // These two are about a tolerance, and `field` has the name that it was given for.
   | bad_tolerance(F64)
   | no_such_guard
+  // These two are about site limits, and `field` has the name that they were given for.
+  | no_guard_for_site
+  | given_twice
+  // A site's limit lies beyond the record's own guard, which this holds.
+  | looser_than_record(Guard)
 
 Refusal is Shown {
   fn text(self) -> Text {
@@ -144,6 +149,9 @@ Refusal is Shown {
       }
       :bad_tolerance(tolerance) => "{@field}: a tolerance has to be 0 or more, and not {tolerance}"
       :no_such_guard => "{@field}: there's a tolerance for this name, but no guard"
+      :no_guard_for_site => "{@field}: there are site limits for this name, but no guard"
+      :given_twice => "{@field}: site limits are given twice for this name"
+      :looser_than_record(own) => "{@field}: a site's limit can't be looser than the record's {own}"
     }
   }
 }
@@ -178,12 +186,11 @@ fn Guard.rounded(self) -> Range fails Refusal {
 
   claim if succeeds { is_rounded(result, self) and result.scale() is none }
 
-  if @low.value.is_nan() or @high.value.is_nan() {
-    fail Refusal { field: @field, reason: :limit_is_nan }
-  }
-
+  if @has_nan() { fail Refusal { field: @field, reason: :limit_is_nan } }
   @rounded_on(none) else fail Refusal { field: @field, reason: :range_vanishes }
 }
+
+fn Guard.has_nan(self) -> Bool { @low.value.is_nan() or @high.value.is_nan() }
 
 // Returns none if the range vanishes.
 inline fn Guard.rounded_on(self, scale: Scale?) -> Range? {

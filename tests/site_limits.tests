@@ -1,0 +1,173 @@
+// A site's own limits on a record's F64 fields.
+import steplimits { Guard, Limit, Packing, Reading, Refusal, Tolerances, Unreadable }
+
+const infinity = F64.infinity()
+
+fn between(field: Str, low: F64, high: F64) -> Guard {
+  Guard { field, low: Limit { value: low }, high: Limit { value: high } }
+}
+
+fn at_least(field: Str, value: F64) -> Guard { Guard { field, low: Limit { value } } }
+fn at_most(field: Str, value: F64) -> Guard { Guard { field, high: Limit { value } } }
+
+fn within(field: Text, tolerance: F64) -> Tolerances { Map.of_pairs([(field, tolerance)]) }
+
+fn words<R: Reading>(site_limits: [Guard], tolerances: Tolerances = Map()) -> List<u16> {
+  Packing.of_record<R>(tolerances, site_limits).table.pack()
+}
+
+fn refusal_of<R: Reading>(site_limits: [Guard], tolerances: Tolerances = Map()) -> Text? {
+  _ = words<R>(site_limits, tolerances) catch e { return "{e}" }
+  none
+}
+
+data Pump { coolant: F64, pressure: F64, hours: F64 } where coolant < 81.5, 2.1 <= pressure <= 3.8
+
+const lower_pressure = at_most("pressure", 3.5)
+
+test "a site's limit takes the place of the record's, and the other side stays" {
+  expect words<Pump>([]) == [0xfc00, 0x5517, 0x4034, 0x4399]
+  packing = Packing.of_record<Pump>(site_limits: [lower_pressure])
+  expect packing.table.pack() == [0xfc00, 0x5517, 0x4034, 0x4300]
+  expect "{packing.report[1].guard}" == "2.1 <= pressure <= 3.5"
+  expect packing.report[1].high_loss == 0.0
+  expect packing.report[0] == Packing.of_record<Pump>().report[0]
+  expect packing.table.check([64.0, 3.6]) == :outside(1)
+}
+
+const built = words<Pump>([lower_pressure])
+
+test "constant site limits can be packed by the build" {
+  expect built == [0xfc00, 0x5517, 0x4034, 0x4300]
+}
+
+test "the order of site limits makes no difference to the table" {
+  pressure = at_least("pressure", 2.5)
+  coolant = Guard { ..at_least("coolant", 5.0), high: Limit { value: 75.0, is_open: true } }
+  expect words<Pump>(each([pressure, coolant], [coolant, pressure]))
+    == [0x4500, 0x54af, 0x4100, 0x4399]
+}
+
+data Grid { hz: F64 } where 49.5 <= hz <= 50.5
+
+test "a site's limits get a scale if their tolerance needs one" {
+  hz = between("hz", 49.95, 50.05)
+  expect words<Grid>([hz]) == [0x523f, 0x5241]
+  table = Packing.of_record<Grid>(within("hz", 0.0), [hz]).table
+  expect table.ranges[0].scale() is not none and table.accepts([49.95]) and table.accepts([50.05])
+  expect not table.accepts([each(49.95.nextafter(0.0), 50.05.nextafter(infinity))])
+}
+
+data Air { pa: F64 } where 20000 <= pa <= 110000
+
+test "a site's limits get no scale if only the record's needed one" {
+  expect Packing.of_record<Air>(within("pa", 1.0)).report[0].scale is not none
+  expect words<Air>([at_most("pa", 60_000.0)], within("pa", 1.0)) == [0x74e2, 0x7b53]
+}
+
+test "a site's limits can meet a tolerance that the record's can't" {
+  exact = within("coolant", 0.0)
+  expect words<Pump>([], exact) fails Refusal { field: "coolant", reason: :tolerance_not_met(_) }
+  expect words<Pump>([at_most("coolant", 75.0)], exact) == [0xfc00, 0x54b0, 0x4034, 0x4399]
+}
+
+data Station { pump: Pump }
+
+test "site limits need a guard's full name" {
+  expect words<Station>([at_most("pump.pressure", 3.5)]) == [0xfc00, 0x5517, 0x4034, 0x4300]
+  field = each("pressure", "pump.hours", "pump")
+  expect refusal_of<Station>([at_most(field, if field == "pressure" { 3.5 } else { 5000.0 })])
+    == "{field}: there are site limits for this name, but no guard"
+}
+
+test "a name that's given twice is refused, after a bad tolerance" {
+  twice = [lower_pressure, each(at_least("pressure", 2.5), lower_pressure)]
+  expect refusal_of<Pump>(twice) == "pressure: site limits are given twice for this name"
+  expect words<Pump>(twice, within("coolant", -1.0)) fails Refusal {
+    field: "coolant",
+    reason: :bad_tolerance(_),
+  }
+}
+
+test "the first bad name is refused, ahead of any guard" {
+  (nan, hours, flow) = (at_most("coolant", F64.nan()), at_most("hours", 1.0), at_most("flow", 1.0))
+  expect words<Pump>([nan, hours, flow]) fails Refusal { field: "hours", .. }
+  expect words<Pump>([flow, nan, nan]) fails Refusal { field: "flow", .. }
+  expect words<Pump>([nan, flow, nan]) fails Refusal { field: "coolant", reason: :given_twice }
+  expect words<Pump>([flow, flow]) fails Refusal { field: "flow", reason: :no_guard_for_site }
+}
+
+test "the first refused guard in the fields' order is named" {
+  narrow = between("pressure", 3.001, 3.0015)
+  expect words<Pump>([narrow]) fails Refusal { field: "pressure", reason: :range_vanishes }
+  expect words<Pump>([narrow, at_most("coolant", F64.nan())]) fails Refusal { field: "coolant", .. }
+
+  unusable = at_most("pressure", each(F64.nan(), 4.0))
+  expect words<Pump>([unusable, at_least("coolant", 90.0)]) fails Refusal {
+    field: "coolant",
+    reason: :range_vanishes,
+  }
+}
+
+test "a NaN is refused as such, with or without a tolerance" {
+  site = each(at_most("pressure", F64.nan()), between("pressure", F64.nan(), 4.0))
+  expect refusal_of<Pump>([site], each(Map(), within("pressure", 1.0)))
+    == "pressure: one of its limits isn't a number"
+}
+
+test "a limit that's looser than the record's is refused" {
+  site = each(
+    at_most("pressure", 3.8.nextafter(infinity)),
+    at_least("pressure", 2.1.nextafter(0.0)),
+    between("pressure", 2.5, 4.0),
+    between("pressure", 4.0, 5.0),
+    Guard { field: "pressure", high: Limit { value: infinity, is_open: true } },
+  )
+  expect refusal_of<Pump>([site], each(Map(), within("pressure", 1.0)))
+    == "pressure: a site's limit can't be looser than the record's 2.1 <= pressure <= 3.8"
+  expect words<Pump>([at_most("coolant", 81.5)]) fails Refusal {
+    field: "coolant",
+    reason: :looser_than_record(_),
+  }
+}
+
+test "a site may repeat the record's limits, or give none" {
+  site = each(
+    between("pressure", 2.1, 3.8),
+    Guard { field: "coolant", high: Limit { value: 81.5, is_open: true } },
+    Guard { field: "pressure" },
+  )
+  expect Packing.of_record<Pump>(site_limits: [site]).report == Packing.of_record<Pump>().report
+}
+
+data Reversed { flow: F64 } where 3 <= flow <= 2
+
+test "the first refused guard goes by the site's limits, even if no record can be built" {
+  expect words<(Pump, Reversed)>([at_most("0.pressure", each(F64.nan(), 4.0, 2.0))]) fails Refusal {
+    field: "0.pressure",
+    ..,
+  }
+
+  mended = [at_most("0.coolant", 75.0)]
+  expect words<(Pump, Reversed)>(mended, within("0.coolant", 0.0)) fails Refusal {
+    field: "1.flow",
+    ..,
+  }
+
+  expect words<Reversed>([at_most("flow", 4.0)]) fails Refusal { field: "flow", .. }
+  expect words<Reversed>([lower_pressure]) fails Refusal { field: "pressure", .. }
+}
+
+// The compiler reports each of these as its text, which isn't quite its value.
+const seven_tenths: F32 = 0.7
+const narrow_over: F32 = 0.50000001
+
+data Valve { lift: F64 } where lift <= seven_tenths
+data Misleading { b: F64 } where b < narrow_over
+
+test "a site's limits are compared with those that the record really has" {
+  expect words<Valve>([at_most("lift", 0.7)]) fails Refusal { reason: :looser_than_record(_), .. }
+  line = Packing.of_record<Valve>(site_limits: [at_least("lift", 0.5)]).report[0]
+  expect line.guard == between("lift", 0.5, F64(seven_tenths))
+  expect words<Misleading>([at_most("b", 0.25)]) fails Unreadable { field: "b", reason: :misread }
+}

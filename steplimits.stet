@@ -134,6 +134,8 @@ pub type RefusalReason =
   | given_twice
   // A site's limit lies beyond the record's own guard, which this holds.
   | looser_than_record(Guard)
+  // A site's limits leave an integer field none of its values.
+  | no_integer_fits
 
 Refusal is Shown {
   fn text(self) -> Text {
@@ -152,6 +154,7 @@ Refusal is Shown {
       :no_guard_for_site => "{@field}: there are site limits for this name, but no guard"
       :given_twice => "{@field}: site limits are given twice for this name"
       :looser_than_record(own) => "{@field}: a site's limit can't be looser than the record's {own}"
+      :no_integer_fits => "{@field}: no integer lies between its limits"
     }
   }
 }

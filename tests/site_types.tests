@@ -1,0 +1,90 @@
+// A site's limits are F64s, and these fields aren't.
+import steplimits { Guard, Limit, Packing, Reading, Refusal, ReportLine }
+
+const infinity = F64.infinity()
+
+fn closed(value: F64) -> Limit { Limit { value } }
+fn open(value: F64) -> Limit { Limit { value, is_open: true } }
+
+// The report on a record's only field, which is named x.
+fn line_for<R: Reading>(
+  low: Limit = Limit { value: -infinity },
+  high: Limit = Limit { value: infinity },
+  tolerance: F64? = none,
+) -> ReportLine {
+  var tolerances = Map<Text, F64>()
+  if tolerance is some(most) { tolerances["x"] = most }
+  Packing.of_record<R>(tolerances, [Guard { field: "x", low, high }]).report[0]
+}
+
+data Count { x: Int } where -100 < x < 100
+data EditedCount { x: Int } where -3 < x < 10
+
+test "an integer's limits move in to whole numbers, as they would in the record" {
+  low = each(open(-3.0), closed(-2.0), closed(-2.5), open(-2.1))
+  high = each(open(10.0), closed(9.0), closed(9.5), open(9.1))
+  expect line_for<Count>(low, high, each(none, 0.0)) == Packing.of_record<EditedCount>().report[0]
+}
+
+test "an integer's excluded limit can be repeated, but not loosened" {
+  expect "{line_for<Count>(open(-100.0), each(open(100.0), closed(99.9))).guard}"
+    == "-99 <= x <= 99"
+  expect line_for<Count>(high: closed(100.0)) fails Refusal { reason: :looser_than_record(_), .. }
+  expect line_for<Count>(low: open(-100.5)) fails Refusal { reason: :looser_than_record(_), .. }
+}
+
+test "limits that hold no integer are refused" {
+  (low, high) =
+    each((closed(2.25), closed(2.75)), (open(2.0), open(3.0)), (open(99.0), open(100.0)))
+  message = ("{line_for<Count>(low, high, each(none, infinity))}") catch e { "{e}" }
+  expect message == "x: no integer lies between its limits"
+}
+
+data Duty { x: u8 } where x >= 5
+data Wide { x: Int } where x >= 0
+
+test "a narrow integer's type is one of the record's limits" {
+  expect "{line_for<Duty>(high: open(256.0)).guard}" == "5 <= x <= 255"
+  expect line_for<Duty>(high: closed(300.0)) fails Refusal { reason: :looser_than_record(_), .. }
+}
+
+test "an excluded limit that has no integer just below it stays excluded" {
+  high = open(each(1e18, infinity))
+  expect line_for<Wide>(high: high).guard.high == high
+}
+
+// As F32s, 2.2 is a little more and 3.8 a little less.
+data Inward { x: F32 } where 2.2 <= x < 3.8
+
+// And these are each a little further out.
+data Outward { x: F32 } where 2.1 <= x < 3.7
+
+test "an F32's limits can be repeated, and the stricter of each pair is kept" {
+  inward = line_for<Inward>(closed(2.2), open(3.8)).guard
+  expect (inward.low, inward.high) == (closed(F64(F32(2.2))), open(F64(F32(3.8))))
+  outward = line_for<Outward>(closed(2.1), open(3.7)).guard
+  expect (outward.low, outward.high) == (closed(2.1), open(3.7))
+}
+
+test "an F32's limit can't be loosened by even one of its values" {
+  (low, high) = each(
+    (closed(F64(F32(2.2).nextafter(0.0))), open(3.8)),
+    (closed(2.2), closed(3.8)),
+    (closed(2.2), open(1e300)),
+  )
+  expect line_for<Inward>(low, high) fails Refusal { reason: :looser_than_record(_), .. }
+}
+
+data Fraction { x: F32 } where 0 < x < 1
+
+test "a tighter limit isn't refused for rounding to an F32's excluded one" {
+  guard = line_for<Fraction>(closed(1e-50), closed(0.999999999)).guard
+  expect (guard.low, guard.high) == (closed(1e-50), closed(0.999999999))
+}
+
+test "a scale has to pass an F32 within the site's limits" {
+  expect line_for<Inward>(closed(2.3), closed(2.3), 0.0) fails Refusal {
+    reason: :tolerance_not_met(_),
+    ..,
+  }
+}

@@ -159,18 +159,17 @@ every Decimal is Reading {
   fn sample(path: Str, floors: Floors) -> Self fails Unreadable {
     floor = floors.get(path) else return Self.units(0)
 
-    least = last_units(floor, Self.places, inward: 1)
+    least = least_units(floor, Self.places)
     Self.units(least else fail Unreadable { field: path, reason: :misread })
   }
 }
 
-// The last Decimal that a limit allows, as a count of its units, or none if an Int can't hold that.
-// `inward` is 1 for a lower limit, and -1 for an upper one.
-fn last_units(limit: Limit, places: Places, inward: Int) -> Int? {
+// The least Decimal that a floor allows, as a count of its units, or none if an Int can't hold it.
+fn least_units(limit: Limit, places: Places) -> Int? {
   // This goes through text, since an importer's build doesn't find `from_float` on a generic
   // Decimal.
   units = try limit.value.to_fixed(places).replace(".", "").to_int()
-  if limit.is_open { units.checked_add(inward) } else { units }
+  if limit.is_open { units.checked_add(1) } else { units }
 }
 
 every record of Reading is Reading {

@@ -171,13 +171,12 @@ fn Number.packed(self) -> Range fails Refusal {
 
   if @tolerance is some(tolerance) { return @packed_within(tolerance) }
   range = @guard.rounded()
-  :decimal(places) = @kind else return range
-  if @can_pass(range) { return range }
+  if @kind is not :decimal(_) or @can_pass(range) { return range }
 
-  was_empty = last_units(@guard.low, places, inward: 1) is some(least)
-    and last_units(@guard.high, places, inward: -1) is some(greatest)
-    and least > greatest
-  reason: RefusalReason = if was_empty { :no_decimal_fits } else { :no_decimal_survives }
+  low = @guard.low
+  start = if low.is_open { low.value.nextafter(F64.infinity()) } else { low.value }
+  had_a_value = @first_value_from(start) is some(value) and @guard.high.caps(value)
+  reason: RefusalReason = if had_a_value { :no_decimal_survives } else { :no_decimal_fits }
   fail Refusal { field: @guard.field, reason }
 }
 

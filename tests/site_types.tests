@@ -88,3 +88,33 @@ test "a scale has to pass an F32 within the site's limits" {
     ..,
   }
 }
+
+type Tenths = Decimal(1)
+
+data Ph { x: Tenths } where 6 <= x <= 8
+
+test "a site's limits have to leave a Decimal one of its values" {
+  expect line_for<Ph>(closed(7.3), closed(7.4)) fails Refusal { reason: :no_decimal_survives, .. }
+  exact = line_for<Ph>(closed(7.3), closed(7.4), 0.0)
+  expect (exact.least, exact.greatest) == (7.3, 7.4)
+  expect line_for<Ph>(closed(7.31), closed(7.39), infinity) fails Refusal {
+    reason: :tolerance_not_met(_),
+    ..,
+  }
+}
+
+test "limits with more places than a Decimal are blamed only if they hold none of its values" {
+  (low, high) =
+    each((closed(7.31), closed(7.39)), (open(7.3), open(7.4)), (open(7.3), closed(7.36)))
+  expect line_for<Ph>(low, high) fails Refusal { reason: :no_decimal_fits, .. }
+  expect line_for<Ph>(open(7.2999), open(7.34)) fails Refusal { reason: :no_decimal_survives, .. }
+}
+
+type Finest = Decimal(11)
+
+data Fine { x: Finest } where 0 <= x <= 110000
+
+test "a Decimal's 15 digits are counted in the limits that it now has" {
+  expect line_for<Fine>(tolerance: 0.0) fails Refusal { reason: :too_many_digits(_), .. }
+  expect line_for<Fine>(high: closed(50.05), tolerance: 0.0).greatest == 50.05
+}

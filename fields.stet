@@ -25,7 +25,6 @@ internal type Number {
   is_limited: Bool = false,
   ends: (F64, F64) = (-F64.max_value(), F64.max_value()),
   tolerance: F64? = none,
-  site: Guard? = none,
 }
 
 type Kind = f64 | f32 | whole | decimal(Places)

@@ -35,7 +35,8 @@ pub fn Packing.of_record<R: Reading>(
   site_limits: [Guard] = [],
 ) -> Packing fails Unreadable | Refusal {
   limited = with_tolerances(R.numbers("").filter(number => number.is_limited), tolerances)
-  Packing.of(measured<R>(with_site_limits(limited, site_limits)))
+  site = site_of(site_limits, limited)
+  Packing.at_site(measured<R>(limited, site), site)
 }
 
 // Packs guards whose fields can hold any F64. A Guard doesn't have its field's type, so a record's
@@ -84,10 +85,9 @@ fn Packing.of(numbers: [Number]) -> Packing fails Refusal {
 
   var ranges = List<Range>(), report = List<ReportLine>()
   for number in numbers {
-    tuned = number.at_site()
-    range = tuned.packed()
+    range = number.packed()
     ranges.push(range)
-    report.push(ReportLine.of(tuned.guard, range))
+    report.push(ReportLine.of(number.guard, range))
   }
 
   Packing { table: Table.holding(ranges), report }

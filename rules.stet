@@ -113,11 +113,13 @@ fn confirm<R: Reading>(limited: [Number]) fails Unreadable | Refusal {
   }
 }
 
-// Returns each number's floor, once the record has been built from them.
-fn allowed_floors<R: Reading>(limited: [Number]) -> Floors fails Unreadable | Refusal {
+// Returns each number's floor, once the record has been built from them. The site only decides
+// which guard is named if it can't be.
+fn allowed_floors<R: Reading>(limited: [Number], site: Site = Map()) -> Floors
+    fails Unreadable | Refusal {
   floors = Map.of(limited, number => (number.guard.field, number.floor()))
   _ = R.sample("", floors) catch problem {
-    refusals = limited.filter_map(number => number.refusal())
+    refusals = limited.filter_map(number => number.refusal(site))
     if refusals.any(refusal => refusal.field == problem.field) { fail refusals[0] }
     fail problem
   }
@@ -159,8 +161,8 @@ fn Number.range(self) -> Range? {
 }
 
 // Why the number can't go in a table, or none if it can.
-fn Number.refusal(self) -> Refusal? {
-  _ = (@at_site().packed()) catch refusal { return refusal }
+fn Number.refusal(self, site: Site = Map()) -> Refusal? {
+  _ = (@at_site(site).packed()) catch refusal { return refusal }
   none
 }
 
@@ -210,8 +212,8 @@ fn allows<R: Reading>(floors: Floors, field: Str, value: F64) -> Bool {
 
 // Refuses what `confirm` does, and returns the numbers with the limits that the record really has.
 // A constant's text may be off by less than a 16-bit step, but a scale's steps can be far smaller.
-fn measured<R: Reading>(limited: [Number]) -> List<Number> fails Unreadable | Refusal {
-  floors = allowed_floors<R>(limited)
+fn measured<R: Reading>(limited: [Number], site: Site) -> List<Number> fails Unreadable | Refusal {
+  floors = allowed_floors<R>(limited, site)
   limited.map(number => {
     if not number.is_float() { return number }
     low = number.measure<R>(floors, number.guard.low, outward: -F64.infinity())

@@ -2,32 +2,47 @@
 
 part of steplimits
 
-// Gives each number its site limits, if it has any. They aren't applied until it's packed, since
-// the record is first tried against its own limits.
-fn with_site_limits(numbers: [Number], site_limits: [Guard]) -> List<Number> fails Refusal {
+// A site's limits, by the name of their guard.
+type Site = Map<Text, Guard>
+
+// Refuses the first name that's no number's, or that's given twice.
+fn site_of(site_limits: [Guard], numbers: [Number]) -> Site fails Refusal {
   fields = Set.of(numbers.map(number => number.guard.field))
-  given = site_limits.group_by(site => site.field)
-  for field, sites in given {
+  for field, given in site_limits.group_by(limits => limits.field) {
     if not fields.has(field) { fail Refusal { field, reason: :no_guard_for_site } }
-    if sites.size > 1 { fail Refusal { field, reason: :given_twice } }
+    if given.size > 1 { fail Refusal { field, reason: :given_twice } }
   }
 
-  numbers.map(number => Number { ..number, site: given.get(number.guard.field)?.first() })
+  Map.of(site_limits, limits => (limits.field, limits))
 }
 
-// The number once its guard has taken on any site limits.
-fn Number.at_site(self) -> Number fails Refusal {
-  written = @site else return self
+fn Packing.at_site(numbers: [Number], site: Site) -> Packing fails Refusal {
+  var tuned = List<Number>()
+  for number in numbers {
+    next = number.at_site(site) catch refusal {
+      _ = Packing.of(tuned)  // If an earlier guard is refused too, that's the one to name.
+      fail refusal
+    }
+
+    tuned.push(next)
+  }
+
+  Packing.of(tuned)
+}
+
+// The number once its guard has taken on any limits that the site has for it.
+fn Number.at_site(self, site: Site) -> Number fails Refusal {
   field = @guard.field
+  written = site.get(field) else return self
   if written.has_nan() { fail Refusal { field, reason: :limit_is_nan } }
 
-  site = if @kind is :whole { written.on_integers() } else { written }
+  given = if @kind is :whole { written.on_integers() } else { written }
 
   // A rule's 3.8 on an F32 is a little less than a site's 3.8, but the site has only repeated it.
-  compared = if @kind is :f32 { site.on_f32s() } else { site }
+  compared = if @kind is :f32 { given.on_f32s() } else { given }
   if compared.loosens(@guard) { fail Refusal { field, reason: :looser_than_record(@guard) } }
 
-  guard = @guard.within(site)
+  guard = @guard.within(given)
   if @kind is :whole and guard.low.value > guard.high.value {
     fail Refusal { field, reason: :no_integer_fits }
   }

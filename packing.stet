@@ -79,6 +79,11 @@ fn Packing.of(numbers: [Number]) -> Packing fails Refusal {
     }
   }
 
+  claim if succeeds {
+    result.report.size == numbers.size
+      and every i, number in numbers { identical(result.report[i].guard, number.guard) }
+  }
+
   claim if every number in numbers { number.tolerance is none and number.kind is :f64 } {
     succeeds == every number in numbers { has_room(number.guard) }
   }

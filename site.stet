@@ -7,6 +7,21 @@ type Site = Map<Text, Guard>
 
 // Refuses the first name that's no number's, or that's given twice.
 fn site_of(site_limits: [Guard], numbers: [Number]) -> Site fails Refusal {
+  // Nothing that the site gave is dropped, and nothing is added.
+  claim if succeeds {
+    every limits in site_limits {
+      result.get(limits.field) is some(kept)
+        and identical(kept, limits)
+        and any number in numbers { number.guard.field == limits.field }
+    }
+  }
+
+  claim if succeeds {
+    every field, _ in result {
+      any limits in site_limits { limits.field == field }
+    }
+  }
+
   fields = Set.of(numbers.map(number => number.guard.field))
   for field, given in site_limits.group_by(limits => limits.field) {
     if not fields.has(field) { fail Refusal { field, reason: :no_guard_for_site } }
@@ -17,8 +32,31 @@ fn site_of(site_limits: [Guard], numbers: [Number]) -> Site fails Refusal {
 }
 
 fn Packing.at_site(numbers: [Number], site: Site) -> Packing fails Refusal {
+  // Nothing passes that the record's guard or the site's limits reject.
+  claim if succeeds {
+    result.table.ranges.size == numbers.size and every i, number in numbers {
+      is_safe(result.table.ranges[i], number.guard)
+        and if site.get(number.guard.field) is some(limits) {
+          is_safe(result.table.ranges[i], limits)
+        }
+    }
+  }
+
+  // Each guard is packed as any other is, by the limits that it now has.
+  claim if succeeds {
+    every i, number in numbers {
+      is_tuning_of(result.report[i].guard, number, site.get(number.guard.field))
+        and is_packing_of(result.table.ranges[i], result.report[i].guard, number.tolerance)
+    }
+  }
+
   var tuned = List<Number>()
-  for number in numbers {
+  for at, number in numbers {
+    invariant tuned.size == at and every i in 0..at {
+      is_tuning_of(tuned[i].guard, numbers[i], site.get(numbers[i].guard.field))
+        and identical(tuned[i].tolerance, numbers[i].tolerance)
+    }
+
     next = number.at_site(site) catch refusal {
       _ = Packing.of(tuned)  // If an earlier guard is refused too, that's the one to name.
       fail refusal
@@ -32,6 +70,13 @@ fn Packing.at_site(numbers: [Number], site: Site) -> Packing fails Refusal {
 
 // The number once its guard has taken on any limits that the site has for it.
 fn Number.at_site(self, site: Site) -> Number fails Refusal {
+  claim if succeeds {
+    is_tuning_of(result.guard, self, site.get(@guard.field))
+      and identical(result, Number { ..self, guard: result.guard })
+  }
+
+  claim if fails Refusal { field, .. } { field == @guard.field and site.has(field) }
+
   field = @guard.field
   written = site.get(field) else return self
   if written.has_nan() { fail Refusal { field, reason: :limit_is_nan } }
@@ -52,6 +97,9 @@ fn Number.at_site(self, site: Site) -> Number fails Refusal {
 
 // The stricter limit on each side.
 fn Guard.within(self, other: Guard) -> Guard {
+  claim result.field == @field
+  claim every x: F64 { result.accepts(x) == (@accepts(x) and other.accepts(x)) }
+
   var guard = self
   guard.raise_low(other.low)
   guard.lower_high(other.high)
@@ -79,4 +127,17 @@ fn Guard.loosens(self, own: Guard) -> Bool {
   is_below = @low.floors(own.low.value) and not own.low.floors(@low.value)
   is_above = @high.caps(own.high.value) and not own.high.caps(@high.value)
   (is_below and not @low.floors(-F64.infinity())) or (is_above and not @high.caps(F64.infinity()))
+}
+
+// Whether a guard accepts just what both the number's own guard and its site limits do. An
+// integer's may also reject the fractions at its ends.
+spec fn is_tuning_of(guard: Guard, number: Number, site_limits: Guard?) -> Bool {
+  some(limits) = site_limits else return identical(guard, number.guard)
+  guard.field == number.guard.field and every x: F64 {
+    if guard.accepts(x) {
+      number.guard.accepts(x) and limits.accepts(x)
+    } else {
+      number.kind is :whole or not (number.guard.accepts(x) and limits.accepts(x))
+    }
+  }
 }

@@ -34,6 +34,15 @@ pub fn Packing.of_record<R: Reading>(
   tolerances: Tolerances = Map(),
   site_limits: [Guard] = [],
 ) -> Packing fails Unreadable | Refusal {
+  // Each of the site's limits has a guard, which passes nothing that they reject.
+  claim if succeeds {
+    every limits in site_limits {
+      any i, line in result.report {
+        line.guard.field == limits.field and is_safe(result.table.ranges[i], limits)
+      }
+    }
+  }
+
   limited = with_tolerances(R.numbers("").filter(number => number.is_limited), tolerances)
   site = site_of(site_limits, limited)
   Packing.at_site(measured<R>(limited, site), site)

@@ -213,6 +213,11 @@ fn allows<R: Reading>(floors: Floors, field: Str, value: F64) -> Bool {
 // Refuses what `confirm` does, and returns the numbers with the limits that the record really has.
 // A constant's text may be off by less than a 16-bit step, but a scale's steps can be far smaller.
 fn measured<R: Reading>(limited: [Number], site: Site) -> List<Number> fails Unreadable | Refusal {
+  claim if succeeds {
+    result.size == limited.size
+      and every i, number in limited { result[i].guard.field == number.guard.field }
+  }
+
   floors = allowed_floors<R>(limited, site)
   limited.map(number => {
     if not number.is_float() { return number }

@@ -23,8 +23,8 @@ demo/main.stet is a longer example. Build it with `stet build demo/main.stet -o 
 |-|-|
 | `guards_of<R>()` | Returns a `Guard` for each limited field of R, in the fields' order. It fails with `Unreadable` if some rule can't be packed, and with a `Refusal` if a range such as `3 <= flow <= 2` leaves no R to build, or if rounding leaves a Decimal none of its values. You can also write Guards by hand. |
 | `Table.of(guards)` | Rounds the limits into `table.ranges`. If a guard would be left with no finite number to accept, it fails with a `Refusal` that names the field. |
-| `Packing.of_record<R>(tolerances)` | Makes R's `table` and its `report`. The tolerances can be left out, and the table is then that of `Table.of(guards_of<R>())`. |
-| `Packing.by_hand(guards, tolerances)` | Does the same for guards whose fields can hold any F64. Don't give it what `guards_of` returned, since a Guard doesn't have its field's type. |
+| `Packing.of_record<R>(tolerances, site_limits)` | Makes R's `table` and its `report`. Either argument can be left out. With neither, the table is that of `Table.of(guards_of<R>())`. |
+| `Packing.by_hand(guards, tolerances)` | Makes a `table` and a `report` for guards whose fields can hold any F64. Don't give it what `guards_of` returned, since a Guard doesn't have its field's type. |
 | `table.accepts(reading)` | Checks a reading, which is one F64 for each guard, in the guards' order. |
 | `table.check(reading)` | Does the same, and returns `:accepted`, `:outside(position)` or `:wrong_size`. |
 | `table.pack()` | Returns two 16-bit words for each guard: its lower limit, then its upper one. A guard with a scale has two more ahead of those. Both ends are included, and a side with no limit is an infinity. There are no names and no checksum. |
@@ -59,13 +59,42 @@ fn main() {
 true
 ```
 
-Each line is also data, with the original `guard`, the packed limits `least` and `greatest`, `low_loss`, `high_loss` and any `scale`.
+Each line is also data, with the `guard` before rounding, the packed limits `least` and `greatest`, `low_loss`, `high_loss` and any `scale`.
 
 - A limit's loss is its difference from its packed value, as 64-bit floats. A side with no limit loses 0.
 - A packing meets a tolerance if neither loss exceeds it, and a finite value that the field can hold still passes.
 - A guard gets a scale only if it has a tolerance that it can't meet without one. If no scale meets it either, the guard is refused by name. So is `coolant < 81.5` with a tolerance of 0, since an excluded limit has to move.
 - A tolerance that's negative or NaN, or names no guard, is refused by that name, ahead of any guard.
 - A Decimal gets no scale if one of its limits, written with all of its places, has more than 15 digits.
+
+## A site's own limits
+A site gives just the limits that differ from the record's, as Guards that are written by hand. They can be constants, as here, or known only at run time.
+
+```stet
+import ops/steplimits { Guard, Limit, Packing }
+
+data Pump { coolant: F64, pressure: F64 } where coolant < 81.5, 2.1 <= pressure <= 3.8
+
+const north_plant = [Guard { field: "pressure", high: Limit { value: 3.5 } }]
+const packing = Packing.of_record<Pump>(site_limits: north_plant)
+
+fn main() {
+  for line in packing.report { Console.print("{line}") }
+  Console.print("{packing.table.accepts([64.0, 3.6])}")
+}
+```
+
+```text
+coolant < 81.5 is packed as -Infinity to 81.4375, losing 0 and 0.0625
+2.1 <= pressure <= 3.5 is packed as 2.1015625 to 3.5, losing 0.0015624999999999112 and 0
+false
+```
+
+- A guard takes on the site's limits before it's rounded, and its tolerance, losses and report line go by those. A side that's left out stays as the record has it. `is_open: true` excludes a limit.
+- The table has the same guards in the same positions, in whatever order the site gives its limits.
+- **A site can only tighten a limit.** `pressure <= 4` is refused, since it would pass readings that the record rejects. So give the record the widest limits that any site may have.
+- A name that has no guard, or is given twice, is refused. That comes after a bad tolerance, and ahead of any guard. A field with no rule has no guard.
+- A guard is also refused by name if a site's limit is a NaN, or if its new limits leave none of its field's values to pass. On an integer, `n < 10` and `n <= 9.5` both become `n <= 9`.
 
 ## Scales, for a controller
 A scale has a unit, which is a power of ten from 10^-9 to 10^9, and a zero, from -32,768 to 32,767. On it, the 16-bit number h stands for (zero + h) × unit, worked out exactly and rounded once to the nearest 64-bit float. To stay safe, a controller has to:
@@ -100,6 +129,12 @@ With no tolerances:
 - A good reading that's made of 16-bit values is never rejected.
 - `Table.of` refuses a table exactly when one of its guards accepts no finite 16-bit number. The refusal has the first such guard's field, and says whether a limit was a NaN.
 
+With site limits, if a table is made:
+- Each name that the site gave has a guard, whose packed limits accept no value that the site's reject.
+- Each guard keeps its position, and its packed limits accept no value that the guard from the record rejects.
+- The guard in the report accepts just what both of those do, and is rounded and held to its tolerance as above. For an integer it's only proved to accept no more than they do.
+- A field with no site limits is packed from the record's guard, unchanged.
+
 The proofs take the value of a 16-bit pattern from the standard library, and rest on a survey of all 65,536 that the build runs. They take what it stands for on a scale from this package's own formula, and don't say when a guard with a tolerance is refused. Both of those are only tested. They start from Guards, so they don't show that a record was read correctly.
 
 ## What's checked at run time
@@ -114,8 +149,10 @@ Each call of `guards_of` or `Packing.of_record` tries its guards on the record i
 - That a guard is refused for its tolerance only if no packing would meet it, and that a value of its field's type passes on a scale. For drawn guards of each kind of number, the search is compared with trying all 65,536 zeros of a unit, at the least tolerance that any meets and just below it.
 - That a guard gets no scale if it can do without, which refusal comes first when there are tolerances, and the rule on a Decimal's 15 digits.
 - That a value on a scale is rounded only once, by comparing it with the exact value in decimal digits, and which words stand for which scale.
-- The report.
+- When site limits are refused, and which refusal comes first. Generated limits on an F64, an F32, an integer and a Decimal are compared with trying the field's values, which also tests that one of them passes, and that the other fields get the same words and report lines.
+- The report's packed limits and losses.
 - That the rounding follows IEEE 754's definition, in every gap between two 16-bit values.
 - The wording of messages.
 - That the package works for an importer. test/importer.sh adds it to a new project, releases and runs the examples above, and runs the tests in tests/ from there.
 - That 1,000 guards get their scales in under a second, and in a `const` (test/many_scales.sh).
+- That each of a record's 1,000 fields can have site limits and a scale (test/many_site_limits.sh).

@@ -22,13 +22,22 @@ stet release -o out/example
 out/example > printed
 printf '%s\n' 'true' 'needs coolant < 81.5' | diff - printed
 
-# Its second example is fenced, and so is what that prints.
-fenced() { sed -n "/^\`\`\`$1\$/,/^\`\`\`\$/p" "$package/README.md" | sed '1d;$d'; }
+# Its other examples are fenced, and so is what each prints.
+fenced() {
+  awk -v start="\`\`\`$1" -v wanted="$2" '
+    $0 == "```" { inside = 0 }
+    inside { print }
+    $0 == start { inside = (++seen == wanted) }
+  ' "$package/README.md"
+}
+
 rm src/main.tests
-fenced stet > src/main.stet
-stet release -o out/report
-out/report > printed
-fenced text | diff - printed
+for example in 1 2; do
+  fenced stet $example > src/main.stet
+  stet release -o out/report
+  out/report > printed
+  fenced text $example | diff - printed
+done
 
 # Generic code is only compiled for the types that are used, and tests/ uses every type of field.
 mkdir tests

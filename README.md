@@ -138,9 +138,9 @@ With site limits, if a table is made:
 The proofs take the value of a 16-bit pattern from the standard library, and rest on a survey of all 65,536 that the build runs. They take what it stands for on a scale from this package's own formula, and don't say when a guard with a tolerance is refused. Both of those are only tested. They start from Guards, so they don't show that a record was read correctly.
 
 ## What's checked at run time
-Each call of `guards_of` or `Packing.of_record` tries its guards on the record itself, even if one of them would vanish.
+Each call of `guards_of` or `Packing.of_record` tries the record's own guards on the record itself, even if one of them would vanish.
 - The record has to agree with each float field's guard about the 16-bit values on both sides of its limits. For a guard that doesn't vanish, it's proved that any range which agrees on those four values agrees on all 65,536. The code that builds the record to ask it is only tested.
-- `Packing.of_record` also finds the exact value at which the record stops allowing each float, and packs that as its limit.
+- `Packing.of_record` also finds the exact value at which the record stops allowing each float, and packs that as its limit, unless a site tightens it.
 - For an integer or a Decimal, the record only has to accept one value, at or above the lower limit. So its upper limit isn't confirmed.
 
 ## What's only tested

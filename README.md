@@ -115,13 +115,15 @@ So 0x7f07, 0x1388, 0xc500, 0x4500 is (5000 - 5) / 100 to (5000 + 5) / 100. A con
 - A record with private fields needs the line `pub R is steplimits.Reading { may read, build }`. It's refused if that line skips a field, whose type might have rules.
 
 ## What's proved
+The proofs start from a list of guards. Getting that list from a record, with the right tolerance for each guard, isn't proved. It's tested, and partly checked at run time.
+
 For any list of guards, with or without tolerances:
 - A reading that the packed check accepts is accepted by those guards, including after packing and unpacking.
-- Each packed limit is the nearest value on its safe side, of the 16-bit values or of those on its guard's scale.
+- Each packed limit is the nearest 16-bit value on its safe side. If its guard has a scale, it's the nearest value on that scale.
 - No limit in a table loses more than its tolerance, and a guard with no tolerance gets no scale.
-- `check` accepts what `accepts` does, and `:outside` has the first value that's out of range.
+- `check` accepts what `accepts` does, and `:outside` has the position of the first value that's out of range.
 - Packing a table and unpacking it gives the same scales and limits in the same order.
-- Unpacking changes no word. It fails exactly when there's an odd number of words, or some pair is neither limits with a finite number between them nor a scale that's followed by such limits.
+- Unpacking changes no word. It succeeds exactly when the words come in pairs, and each pair is either two limits with a finite number between them, or a scale that's followed by such limits.
 - Rounding, finding a scale, checking, packing and unpacking never panic.
 
 With no tolerances:
@@ -130,12 +132,13 @@ With no tolerances:
 - `Table.of` refuses a table exactly when one of its guards accepts no finite 16-bit number. The refusal has the first such guard's field, and says whether a limit was a NaN.
 
 With site limits, if a table is made:
-- Each name that the site gave has a guard, whose packed limits accept no value that the site's reject.
-- Each guard keeps its position, and its packed limits accept no value that the guard from the record rejects.
-- The guard in the report accepts just what both of those do, and is rounded and held to its tolerance as above. For an integer it's only proved to accept no more than they do.
-- A field with no site limits is packed from the record's guard, unchanged.
+- Each name that the site gave has a guard, whose packed limits accept no value that the site's limits reject. This one is proved of `Packing.of_record` as a whole.
+- Each guard keeps its position, and its packed limits accept no value that it rejected before the site changed it.
+- The guard in the report accepts just the values that obey both the old guard and the site's limits. For an integer, it's only proved to accept no others.
+- That guard is rounded and held to its tolerance, as above.
+- A guard with no site limits is packed from its own limits, unchanged.
 
-The proofs take the value of a 16-bit pattern from the standard library, and rest on a survey of all 65,536 that the build runs. They take what it stands for on a scale from this package's own formula, and don't say when a guard with a tolerance is refused. Both of those are only tested. They start from Guards, so they don't show that a record was read correctly.
+It isn't proved that a table is made whenever its tolerances and site limits can be met, or that this package's formula for a value on a scale is right. Both are only tested. The value of each 16-bit pattern comes from the standard library, and the build checks what the proofs need of all 65,536.
 
 ## What's checked at run time
 Each call of `guards_of` or `Packing.of_record` tries the record's own guards on the record itself, even if one of them would vanish.
@@ -144,7 +147,7 @@ Each call of `guards_of` or `Packing.of_record` tries the record's own guards on
 - For an integer or a Decimal, the record only has to accept one value, at or above the lower limit. So its upper limit isn't confirmed.
 
 ## What's only tested
-- Collecting the guards from a record, and refusing the rules that aren't limits. The guards of each integer type, and of a Decimal with two places, are compared with the type itself on 132,001 values, which cover every 8-bit and 16-bit integer. So is each comparison in a generic record, on the values near 0.
+- Collecting the guards from a record, giving each its own tolerance, and refusing the rules that aren't limits. The guards of each integer type, and of a Decimal with two places, are compared with the type itself on 132,001 values, which cover every 8-bit and 16-bit integer. So is each comparison in a generic record, on the values near 0.
 - That a record's table accepts some value of each field, and that a Decimal is refused as vanishing only if none of its values would pass. Generated narrow ranges, of integers and of Decimals with 0 to 11 places, are compared with trying each of their values.
 - That a guard is refused for its tolerance only if no packing would meet it, and that a value of its field's type passes on a scale. For drawn guards of each kind of number, the search is compared with trying all 65,536 zeros of a unit, at the least tolerance that any meets and just below it.
 - That a guard gets no scale if it can do without, which refusal comes first when there are tolerances, and the rule on a Decimal's 15 digits.

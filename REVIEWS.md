@@ -43,3 +43,24 @@ These look deliberate, or README.md or NOTES.md names them, but each could hurt 
 - **An integer's guard passes values that its field can't hold.** `n <= 100000` accepts 2.5 and -infinity, and a u32's `n >= 5` accepts 5,000,000,000.
 - **Time grows with the square of the limited floats.** 10,000 of them take 20 s.
 - **A site can't loosen a limit.** That's still the open question in NOTES.md.
+
+## 2027-01-07, second review, at a23a800
+No new bug. The code hasn't changed since the review above, so its three bugs are still open.
+
+### What I tried
+All of it was from a project that imports the package.
+- **Every type of number, with drawn rules.** 750 records covered all nine integer types, F32, F64 and Decimals of 0 to 11 places. They were packed alone and in threes, with drawn tolerances and site limits. A separate model tried every scale, and read the stored words in exact fractions. All 7,600 answers agreed on the refusal, which field it names, the unit, the limits and the losses.
+- **Other builds.** 1,520 of those cases gave the same words, limits, losses and messages in an optimized build, under `stet run`, as a `const`, in JavaScript and in WebAssembly. A refusal in a `const` stops the build with its own message.
+- **Rules that might be misread.** About 100 small records, mostly on integers and Decimals, whose upper limits aren't confirmed at run time. They had several bounds in one rule, negated and computed constants, conversions, distinct and refined Decimals, and a generic record inside itself. Others had F32 limits above 2^24. No rule was left out, and no table was looser than its record.
+- **Damaged words.** A million short lists, rich in scale words, infinities and NaNs. Each of the 155,961 that unpacked gave the same words back, and rejected a reading of NaNs.
+- **Time.** Flat records of 1,000 fields took at most 0.2 s, nesting 100 deep 5 ms, and 100,000 integers 0.1 s. Of 300,000 drawn guards, the slowest to get packed took 0.25 ms.
+- Eight tasks packing one record and sharing one table, and a report's guards given back as site limits.
+
+### For the owner to decide
+These are in addition to the list above. Each follows README.md or NOTES.md, but could hurt a user.
+- **Stored words can pass a bad reading once a record's fields are reordered,** since a table has no names. Pack `coolant < 81.5, oil < 120`, and then declare `oil` first. The old words still unpack, and accept oil at 70 with coolant at 110.
+- **A controller that expects two words a guard gets a misleading table if there's a scale.** With `49.95 <= x <= 50.05` at a tolerance of 0 and `20 <= y <= 30`, it reads NaN to 0.0009 for x, and 0 to 10 for y. Only the NaN shows that something is wrong. README.md warns of this, but a new tolerance or site limit can add a scale with no notice outside the report.
+- **A Decimal can lose a whole step and still meet a far smaller tolerance.** With one place, `7.3 <= ph <= 7.5` and a tolerance of 0.001, the report gives a loss of 0.0008. But 7.3 is rejected, so the lowest reading that passes is 7.4. A tolerance of 0 keeps 7.3.
+- **A tolerance given twice isn't refused, as a site limit is.** `Map.of_pairs([("hz", 0.0), ("hz", 1.0)])` keeps the last, so README.md's `hz` loses 0.019 on each side. The package never sees the first.
+- **README.md's tolerance example is refused if `hz` is an F32.** Its limits are then 49.95000076… and 50.04999923…, which no scale holds within 0 or 0.00001, and the message doesn't say why. With 0.0001 it packs, but rejects the F32 readings 49.95 and 50.05.
+- **A Decimal's limit can't be worked out from fractions.** README.md's `const trip = 81.5 - 5.0` doesn't compile against a Decimal field. The compiler suggests the form `Tenths(81.5) - 5.0`, which this package refuses as not a plain limit.

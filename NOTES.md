@@ -1,7 +1,7 @@
 # Notes
 
 ## Open questions
-- May a site loosen a record's limit, as with `pressure <= 4` where the record has `pressure <= 3.8`? The ticket on site limits says that a guard "takes on the site's limits", and its cases only tighten. Loosening would pass readings that the record rejects, against SPEC.md and rules 1 and 5, so such a guard is refused by name, as `looser_than_record`. If sites have to loosen limits, those rules need to change first.
+None.
 
 ## Rules that must always hold
 1. A reading that the packed check accepts is always accepted by the original limits, on any scale. Those are the record's own, whatever limits a site gives.

@@ -42,6 +42,16 @@ fn Packing.at_site(numbers: [Number], site: Site) -> Packing fails Refusal {
     }
   }
 
+  // Nor does an F32's reading of a limit that the site excludes.
+  claim if succeeds {
+    every i, number in numbers {
+      if number.kind is :f32 and site.get(number.guard.field) is some(limits) {
+        rejects_as_f32(result.table.ranges[i], limits.low)
+          and rejects_as_f32(result.table.ranges[i], limits.high)
+      }
+    }
+  }
+
   // Each guard is packed as any other is, by the limits that it now has.
   claim if succeeds {
     every i, number in numbers {
@@ -140,4 +150,9 @@ spec fn is_tuning_of(guard: Guard, number: Number, site_limits: Guard?) -> Bool 
       number.kind is :whole or not (number.guard.accepts(x) and limits.accepts(x))
     }
   }
+}
+
+// Whether a range rejects the F32 nearest to a limit, if that's excluded.
+spec fn rejects_as_f32(range: Range, limit: Limit) -> Bool {
+  not (limit.is_open and range.accepts(F64(F32(limit.value))))
 }

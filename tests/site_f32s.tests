@@ -42,3 +42,42 @@ test "an included limit stays as it's given, even if that rejects the F32 neares
   expect "{packing.report[0].guard}" == "3 <= x <= 3.7" and packing.table.pack() == [0x4200, 0x4366]
   expect not packed<Level>(high: closed(3.7), tolerance: 0.0).table.accepts([F32(3.7)])
 }
+
+// A limit is drawn in eighths of a step from some F32, so it's on one, near one or halfway.
+type Eighths = Int where -20 <= it <= 20
+
+const anchors: List<F32> = [3.5, 3.7, -50.05, 1.0, 0.0, 90_000.7]
+
+fn near(anchor: F32, eighths: Eighths) -> F64 {
+  step = F64(anchor.nextafter(F32.infinity())) - F64(anchor)
+  F64(anchor) + step * F64(eighths) / 8.0
+}
+
+// The F32s that such a limit can tell apart, and a few more.
+fn f32s_around(anchor: F32) -> List<F32> {
+  List.filled_by(17, i => F32.from_ordered_bits(u32(Int(anchor.ordered_bits()) + i - 8)))
+}
+
+fn one_sided(limit: Limit, is_upper: Bool) -> Guard {
+  if is_upper { Guard { field: "x", high: limit } } else { Guard { field: "x", low: limit } }
+}
+
+// Whether a site's limit passes an F32. One that's excluded also excludes the F32 nearest to it.
+fn passes(limit: Limit, is_upper: Bool, x: F32) -> Bool {
+  one_sided(limit, is_upper).accepts(x) and not (limit.is_open and x == F32(limit.value))
+}
+
+type Celsius = distinct F32
+
+data Roomy { x: Celsius } where -100_000 <= x <= 100_000
+
+test "a guard passes just the F32s that the site's limit does" (eighths: Eighths, is_open: Bool) {
+  (anchor, is_upper) = (each(anchors), each(false, true))
+  limit = Limit { value: near(anchor, eighths), is_open }
+  site = one_sided(limit, is_upper)
+  packing = packed<Roomy>(site.low, site.high, tolerance: 32.0)
+  for x in f32s_around(anchor) {
+    expect packing.report[0].guard.accepts(x) == passes(limit, is_upper, x)
+    if packing.table.accepts([x]) { expect passes(limit, is_upper, x) }
+  }
+}

@@ -14,7 +14,7 @@ None.
 8. No limit in a table loses more than its field's tolerance.
 9. A guard is refused for its tolerance only if no packing that's allowed would meet it.
 10. A guard gets a scale only if it has a tolerance that it can't meet without one, and the same input always gives the same words.
-11. The packed check accepts no reading that a site's limits reject.
+11. The packed check accepts no reading that a site's limits reject. On an F32 field, it never accepts the F32 nearest to a limit that the site excludes.
 12. A field with no site limits gets the same words and report line as if there were none for any field.
 13. Site limits never change which guards a table has, or their positions.
 

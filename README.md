@@ -91,6 +91,7 @@ false
 ```
 
 - A guard takes on the site's limits before it's rounded, and its tolerance, losses and report line go by those. A side that's left out stays as the record has it. `is_open: true` excludes a limit.
+- On an F32 field, an excluded limit also excludes the F32 nearest to it, so `hz < 50.05` becomes `hz < 50.04999923706055`. **An included limit stays as it's given, even if that rejects the F32 nearest to it.** So `x <= 3.7` rejects the F32 reading 3.7, which is 3.700000047683716, and the report shows no loss for that. Give `F64(F32(3.7))` to include it.
 - The table has the same guards in the same positions, in whatever order the site gives its limits.
 - **A site can only tighten a limit.** `pressure <= 4` is refused, since it would pass readings that the record rejects. So give the record the widest limits that any site may have.
 - A name that has no guard, or is given twice, is refused. That comes after a bad tolerance, and ahead of any guard. A field with no rule has no guard.
@@ -134,7 +135,8 @@ With no tolerances:
 With site limits, if a table is made:
 - Each name that the site gave has a guard, whose packed limits accept no value that the site's limits reject. This one is proved of `Packing.of_record` as a whole.
 - Each guard keeps its position, and its packed limits accept no value that it rejected before the site changed it.
-- The guard in the report accepts just the values that obey both the old guard and the site's limits. For an integer, it's only proved to accept no others.
+- An F32's packed limits reject the F32 nearest to each limit that the site excludes. That a field is known to be an F32 is only tested.
+- The guard in the report accepts just the values that obey both the old guard and the site's limits, which on an F32 means stopping short of those nearest F32s too. For an integer, it's only proved to accept no others.
 - That guard is rounded and held to its tolerance, as above.
 - A guard with no site limits is packed from its own limits, unchanged.
 

@@ -91,7 +91,11 @@ fn Number.at_site(self, site: Site) -> Number fails Refusal {
   written = site.get(field) else return self
   if written.has_nan() { fail Refusal { field, reason: :limit_is_nan } }
 
-  given = if @kind is :whole { written.on_integers() } else { written }
+  given = match @kind {
+    :whole => written.on_integers()
+    :f32 => written.excluding_nearest_f32s()
+    else => written
+  }
 
   // A rule's 3.8 on an F32 is a little less than a site's 3.8, but the site has only repeated it.
   compared = if @kind is :f32 { given.on_f32s() } else { given }
@@ -125,6 +129,21 @@ fn Guard.on_integers(self) -> Guard {
   @within(Guard { field: @field, low, high })
 }
 
+// Makes each excluded limit exclude the F32 nearest to it too, which is how a reading would give
+// it.
+fn Guard.excluding_nearest_f32s(self) -> Guard {
+  var guard = self
+  if @low.is_open {
+    guard.raise_low(Limit { ..@low, value: F64(F32(@low.value)) })
+  }
+
+  if @high.is_open {
+    guard.lower_high(Limit { ..@high, value: F64(F32(@high.value)) })
+  }
+
+  guard
+}
+
 // Rounds each limit to the nearest F32, if that's stricter.
 fn Guard.on_f32s(self) -> Guard {
   low = Limit { ..@low, value: F64(F32(@low.value)) }
@@ -145,11 +164,18 @@ spec fn is_tuning_of(guard: Guard, number: Number, site_limits: Guard?) -> Bool 
   some(limits) = site_limits else return identical(guard, number.guard)
   guard.field == number.guard.field and every x: F64 {
     if guard.accepts(x) {
-      number.guard.accepts(x) and limits.accepts(x)
+      number.guard.accepts(x) and obeys_site(x, limits, number.kind)
     } else {
-      number.kind is :whole or not (number.guard.accepts(x) and limits.accepts(x))
+      number.kind is :whole or not (number.guard.accepts(x) and obeys_site(x, limits, number.kind))
     }
   }
+}
+
+// On an F32, a value also has to stop short of the F32 nearest to each excluded limit.
+spec fn obeys_site(x: F64, limits: Guard, kind: Kind) -> Bool {
+  limits.accepts(x)
+    and if kind is :f32 and limits.low.is_open { x > F64(F32(limits.low.value)) }
+    and if kind is :f32 and limits.high.is_open { x < F64(F32(limits.high.value)) }
 }
 
 // Whether a range rejects the F32 nearest to a limit, if that's excluded.

@@ -7,24 +7,27 @@ pub trait Reading: Owned reads, builds {
   // Lists the numbers that a value at `path` holds, each with the limits that are known so far.
   internal numbers(path: Str) -> List<Number> fails Unreadable
 
-  // Builds a value whose numbers are each the least that their floor allows. It fails if that value
-  // breaks one of the type's rules.
-  internal sample(path: Str, floors: Floors) -> Self fails Unreadable
+  // Builds a value whose numbers are each the least that their floor allows, and uses up those
+  // floors. It fails if that value breaks one of the type's rules.
+  internal sample(edit floors: Floors) -> Self fails Unreadable
 
   else "A reading can hold numbers, records, text, Bools, times, plain cases, optionals and lists."
 }
 
-// A lower limit for each limited number, by its path.
-internal type Floors = Map<Text, Limit>
+// A lower limit for each number, in the order that `numbers` lists them. A record is sampled many
+// times for each float, and making each field's path would take most of that time.
+internal type Floors = Deque<Limit>
 
 // `is_limited` says whether any rule has been applied to it. `ends` has the least and the greatest
-// value of its type, if a scale can reach those and they aren't in its guard already.
+// value of its type, if a scale can reach those and they aren't in its guard already. `position`
+// counts the record's earlier numbers, whether or not they're limited.
 internal type Number {
   guard: Guard,
   kind: Kind,
   is_limited: Bool = false,
   ends: (F64, F64) = (-F64.max_value(), F64.max_value()),
   tolerance: F64? = none,
+  position: Size = 0,
 }
 
 type Kind = f64 | f32 | whole | decimal(Places)
@@ -56,17 +59,17 @@ fn Kind.at_or_above(self, x: F64) -> F64 {
 
 F64 is Reading {
   fn numbers(path: Str) -> List<Number> { [Number { guard: Guard { field: path }, kind: :f64 }] }
-  fn sample(path: Str, floors: Floors) -> F64 {
-    floor = floor_at(path, floors)
-    if is_open_at(path, floors) { floor.nextafter(F64.infinity()) } else { floor }
+  fn sample(edit floors: Floors) -> F64 {
+    floor = next_floor(edit floors)
+    if floor.is_open { floor.value.nextafter(F64.infinity()) } else { floor.value }
   }
 }
 
 F32 is Reading {
   fn numbers(path: Str) -> List<Number> { [Number { guard: Guard { field: path }, kind: :f32 }] }
-  fn sample(path: Str, floors: Floors) -> F32 {
-    floor = F32(floor_at(path, floors))
-    if is_open_at(path, floors) { floor.nextafter(F32.infinity()) } else { floor }
+  fn sample(edit floors: Floors) -> F32 {
+    floor = next_floor(edit floors)
+    if floor.is_open { F32(floor.value).nextafter(F32.infinity()) } else { F32(floor.value) }
   }
 }
 
@@ -75,29 +78,29 @@ F32 is Reading {
 // fine.
 u8 is Reading {
   fn numbers(path: Str) -> List<Number> { whole(path, 0.0, 255.0) }
-  fn sample(path: Str, floors: Floors) -> u8 {
-    u8(floor_at(path, floors).to_int_clamped(u8.min_value(), u8.max_value()))
+  fn sample(edit floors: Floors) -> u8 {
+    u8(next_floor(edit floors).value.to_int_clamped(u8.min_value(), u8.max_value()))
   }
 }
 
 i8 is Reading {
   fn numbers(path: Str) -> List<Number> { whole(path, -128.0, 127.0) }
-  fn sample(path: Str, floors: Floors) -> i8 {
-    i8(floor_at(path, floors).to_int_clamped(i8.min_value(), i8.max_value()))
+  fn sample(edit floors: Floors) -> i8 {
+    i8(next_floor(edit floors).value.to_int_clamped(i8.min_value(), i8.max_value()))
   }
 }
 
 u16 is Reading {
   fn numbers(path: Str) -> List<Number> { whole(path, 0.0, 65_535.0) }
-  fn sample(path: Str, floors: Floors) -> u16 {
-    u16(floor_at(path, floors).to_int_clamped(u16.min_value(), u16.max_value()))
+  fn sample(edit floors: Floors) -> u16 {
+    u16(next_floor(edit floors).value.to_int_clamped(u16.min_value(), u16.max_value()))
   }
 }
 
 i16 is Reading {
   fn numbers(path: Str) -> List<Number> { whole(path, -32_768.0, 32_767.0) }
-  fn sample(path: Str, floors: Floors) -> i16 {
-    i16(floor_at(path, floors).to_int_clamped(i16.min_value(), i16.max_value()))
+  fn sample(edit floors: Floors) -> i16 {
+    i16(next_floor(edit floors).value.to_int_clamped(i16.min_value(), i16.max_value()))
   }
 }
 
@@ -107,14 +110,16 @@ u32 is Reading {
     [Number { guard, kind: :whole, ends: (0.0, F64(u32.max_value())) }]
   }
 
-  fn sample(path: Str, floors: Floors) -> u32 {
-    u32(floor_at(path, floors).to_int_clamped(u32.min_value(), u32.max_value()))
+  fn sample(edit floors: Floors) -> u32 {
+    u32(next_floor(edit floors).value.to_int_clamped(u32.min_value(), u32.max_value()))
   }
 }
 
 u64 is Reading {
   fn numbers(path: Str) -> List<Number> { whole(path, low: 0.0) }
-  fn sample(path: Str, floors: Floors) -> u64 { u64(floor_at(path, floors).to_int_clamped(low: 0)) }
+  fn sample(edit floors: Floors) -> u64 {
+    u64(next_floor(edit floors).value.to_int_clamped(low: 0))
+  }
 }
 
 i32 is Reading {
@@ -123,19 +128,19 @@ i32 is Reading {
     [Number { guard: Guard { field: path }, kind: :whole, ends }]
   }
 
-  fn sample(path: Str, floors: Floors) -> i32 {
-    i32(floor_at(path, floors).to_int_clamped(i32.min_value(), i32.max_value()))
+  fn sample(edit floors: Floors) -> i32 {
+    i32(next_floor(edit floors).value.to_int_clamped(i32.min_value(), i32.max_value()))
   }
 }
 
 Int is Reading {
   fn numbers(path: Str) -> List<Number> { whole(path) }
-  fn sample(path: Str, floors: Floors) -> Int { floor_at(path, floors).to_int_clamped() }
+  fn sample(edit floors: Floors) -> Int { next_floor(edit floors).value.to_int_clamped() }
 }
 
 i128 is Reading {
   fn numbers(path: Str) -> List<Number> { whole(path) }
-  fn sample(path: Str, floors: Floors) -> i128 { i128(floor_at(path, floors).to_int_clamped()) }
+  fn sample(edit floors: Floors) -> i128 { i128(next_floor(edit floors).value.to_int_clamped()) }
 }
 
 fn whole(path: Str, low: F64 = -F64.infinity(), high: F64 = F64.infinity()) -> List<Number> {
@@ -155,11 +160,12 @@ every Decimal is Reading {
     ]
   }
 
-  fn sample(path: Str, floors: Floors) -> Self fails Unreadable {
-    floor = floors.get(path) else return Self.units(0)
+  fn sample(edit floors: Floors) -> Self fails Unreadable {
+    floor = next_floor(edit floors)
+    if floor == no_floor { return Self.units(0) }
 
     least = least_units(floor, Self.places)
-    Self.units(least else fail Unreadable { field: path, reason: :misread })
+    Self.units(least else fail Unreadable { field: "", reason: :misread })
   }
 }
 
@@ -187,11 +193,16 @@ every record of Reading is Reading {
     found
   }
 
-  fn sample(path: Str, floors: Floors) -> Self fails Unreadable {
+  fn sample(edit floors: Floors) -> Self fails Unreadable {
     (Self {
-      for part<F> => F.sample(path_to_part(path, part.name, part.index), floors)
+      for part<F> => F.sample(edit floors) catch inner {
+        fail Unreadable {
+          ..inner,
+          field: path_to(path_to_part("", part.name, part.index), inner.field),
+        }
+      }
     }) catch type_parts.Unmet(unmet) {
-      fail misread(Self.facts.rules, unmet, path)
+      fail misread(Self.facts.rules, unmet)
     }
   }
 }
@@ -207,9 +218,9 @@ every wrapper of Reading is Reading {
     found
   }
 
-  fn sample(path: Str, floors: Floors) -> Self fails Unreadable {
-    (Self { for _<F> => F.sample(path, floors) }) catch type_parts.Unmet(unmet) {
-      fail misread(Self.facts.rules, unmet, path)
+  fn sample(edit floors: Floors) -> Self fails Unreadable {
+    (Self { for _<F> => F.sample(edit floors) }) catch type_parts.Unmet(unmet) {
+      fail misread(Self.facts.rules, unmet)
     }
   }
 }
@@ -218,12 +229,12 @@ every wrapper of Reading is Reading {
 // a number that may be missing.
 List<T: Reading> is Reading {
   fn numbers(path: Str) -> List<Number> fails Unreadable { unlimited<T>(path) }
-  fn sample(_path: Str, _floors: Floors) -> Self { [] }
+  fn sample(edit _floors: Floors) -> Self { [] }
 }
 
 Optional<T: Reading> is Reading {
   fn numbers(path: Str) -> List<Number> fails Unreadable { unlimited<T>(path) }
-  fn sample(_path: Str, _floors: Floors) -> Self { none }
+  fn sample(edit _floors: Floors) -> Self { none }
 }
 
 fn unlimited<T: Reading>(path: Str) -> List<Number> fails Unreadable {
@@ -238,7 +249,7 @@ fn unlimited<T: Reading>(path: Str) -> List<Number> fails Unreadable {
 // rules of a record whose fields are private.
 every variant of Nothing is Reading {
   fn numbers(_path: Str) -> List<Number> { [] }
-  fn sample(_path: Str, _floors: Floors) -> Self {
+  fn sample(edit _floors: Floors) -> Self {
     for case in Self { return case { for _ => never } }
     panic("a variant has at least one case")
   }
@@ -246,32 +257,32 @@ every variant of Nothing is Reading {
 
 Bool is Reading {
   fn numbers(_path: Str) -> List<Number> { [] }
-  fn sample(_path: Str, _floors: Floors) -> Bool { false }
+  fn sample(edit _floors: Floors) -> Bool { false }
 }
 
 Text is Reading {
   fn numbers(_path: Str) -> List<Number> { [] }
-  fn sample(_path: Str, _floors: Floors) -> Text { "" }
+  fn sample(edit _floors: Floors) -> Text { "" }
 }
 
 Moment is Reading {
   fn numbers(_path: Str) -> List<Number> { [] }
-  fn sample(_path: Str, _floors: Floors) -> Moment { Moment.epoch() }
+  fn sample(edit _floors: Floors) -> Moment { Moment.epoch() }
 }
 
 Duration is Reading {
   fn numbers(_path: Str) -> List<Number> { [] }
-  fn sample(_path: Str, _floors: Floors) -> Duration { 0s }
+  fn sample(edit _floors: Floors) -> Duration { 0s }
 }
 
 // A number with no floor can be anything, so it gets the least of all.
-fn floor_at(path: Str, floors: Floors) -> F64 { floors.get(path)?.value else -F64.infinity() }
+const no_floor = Limit { value: -F64.infinity() }
 
-fn is_open_at(path: Str, floors: Floors) -> Bool { floors.get(path)?.is_open else false }
+fn next_floor(edit floors: Floors) -> Limit { floors.pop_front() else no_floor }
 
-fn misread(rules: [Rule], unmet: type_parts.Unmet, path: Str) -> Unreadable {
-  field = if rules.get(unmet.rule) is some(rule) { field_of(rule, path) } else { Text(path) }
-  Unreadable { field, reason: :misread }
+// The records around this one each add their part of the field's path.
+fn misread(rules: [Rule], unmet: type_parts.Unmet) -> Unreadable {
+  Unreadable { field: rules.get(unmet.rule)?.range?.part else "", reason: :misread }
 }
 
 fn path_to(path: Str, name: Str) -> Text {

@@ -43,7 +43,7 @@ pub fn Packing.of_record<R: Reading>(
     }
   }
 
-  limited = with_tolerances(R.numbers("").filter(number => number.is_limited), tolerances)
+  limited = with_tolerances(limited_numbers<R>(), tolerances)
   site = site_of(site_limits, limited)
   Packing.at_site(measured<R>(limited, site), site)
 }

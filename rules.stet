@@ -11,12 +11,18 @@ part of steplimits
 // of its values, `Table.of` couldn't tell, since a Guard doesn't have its field's type. This then
 // fails with the Refusal of the first guard that vanishes in any way.
 pub fn guards_of<R: Reading>() -> List<Guard> fails Unreadable | Refusal {
-  limited = R.numbers("").filter(number => number.is_limited)
+  limited = limited_numbers<R>()
   confirm<R>(limited)
 
   refusals = limited.filter_map(number => number.refusal())
   if refusals.any(refusal => refusal.reason is :no_decimal_survives) { fail refusals[0] }
   limited.map(number => number.guard)
+}
+
+fn limited_numbers<R: Reading>() -> List<Number> fails Unreadable {
+  var numbers = R.numbers("")
+  for position, edit number in numbers { number.position = position }
+  numbers.filter(number => number.is_limited)
 }
 
 // A rule that no guard can stand for. Leaving it out would let through readings that it rejects.
@@ -109,7 +115,7 @@ fn limit_at(end: End, kind: Kind, inward: F64) -> Limit? {
 fn confirm<R: Reading>(limited: [Number]) fails Unreadable | Refusal {
   floors = allowed_floors<R>(limited)
   for number in limited {
-    if number.is_float() { confirm_edges<R>(floors, number.guard) }
+    if number.is_float() { confirm_edges<R>(floors, number) }
   }
 }
 
@@ -117,8 +123,9 @@ fn confirm<R: Reading>(limited: [Number]) fails Unreadable | Refusal {
 // which guard is named if it can't be.
 fn allowed_floors<R: Reading>(limited: [Number], site: Site = Map()) -> Floors
     fails Unreadable | Refusal {
-  floors = Map.of(limited, number => (number.guard.field, number.floor()))
-  _ = R.sample("", floors) catch problem {
+  var floors = Floors()
+  for number in limited { set_floor(edit floors, number.position, number.floor()) }
+  if problem_with<R>(floors) is some(problem) {
     refusals = limited.filter_map(number => number.refusal(site))
     if refusals.any(refusal => refusal.field == problem.field) { fail refusals[0] }
     fail problem
@@ -127,8 +134,9 @@ fn allowed_floors<R: Reading>(limited: [Number], site: Site = Map()) -> Floors
   floors
 }
 
-fn confirm_edges<R: Reading>(floors: Floors, guard: Guard) fails Unreadable {
-  if guard.edges().any(x => allows<R>(floors, guard.field, x) != guard.accepts(x)) {
+fn confirm_edges<R: Reading>(floors: Floors, number: Number) fails Unreadable {
+  guard = number.guard
+  if guard.edges().any(x => allows<R>(floors, number, x) != guard.accepts(x)) {
     fail Unreadable { field: guard.field, reason: :misread }
   }
 }
@@ -203,11 +211,21 @@ const least_finite = -65_504.0
 fn Number.is_float(self) -> Bool { @kind is :f64 | :f32 }
 
 // Whether the record's own rules allow a value in one field, with the others at their floors.
-fn allows<R: Reading>(floors: Floors, field: Str, value: F64) -> Bool {
+fn allows<R: Reading>(floors: Floors, number: Number, value: F64) -> Bool {
   var moved = copy floors
-  moved[field] = Limit { value }
-  _ = R.sample("", moved) catch _ { return false }
-  true
+  set_floor(edit moved, number.position, Limit { value })
+  problem_with<R>(moved) is none
+}
+
+fn set_floor(edit floors: Floors, position: Size, floor: Limit) {
+  while floors.size <= position { floors.push_back(no_floor) }
+  floors[position] = floor
+}
+
+// Why no R can be built from these floors, or none if one can.
+fn problem_with<R: Reading>(take floors: Floors) -> Unreadable? {
+  _ = R.sample(edit floors) catch problem { return problem }
+  none
 }
 
 // Refuses what `confirm` does, and returns the numbers with the limits that the record really has.
@@ -224,28 +242,27 @@ fn measured<R: Reading>(limited: [Number], site: Site) -> List<Number> fails Unr
     low = number.measure<R>(floors, number.guard.low, outward: -F64.infinity())
     high = number.measure<R>(floors, number.guard.high, outward: F64.infinity())
     guard = Guard { field: number.guard.field, low, high }
-    if guard != number.guard { confirm_edges<R>(floors, number.guard) }
+    if guard != number.guard { confirm_edges<R>(floors, number) }
     Number { ..number, guard }
   })
 }
 
 // Finds where the record stops allowing a float, on the side of one limit.
 fn Number.measure<R: Reading>(self, floors: Floors, limit: Limit, outward: F64) -> Limit {
-  field = @guard.field
   last = if limit.is_open { @step(limit.value, -outward) } else { limit.value }
-  if allows<R>(floors, field, last) {
-    if last == outward or not allows<R>(floors, field, @step(last, outward)) { return limit }
+  if allows<R>(floors, self, last) {
+    if last == outward or not allows<R>(floors, self, @step(last, outward)) { return limit }
   }
 
   floor = @floor()
   var inside = if floor.is_open { @step(floor.value, F64.infinity()) } else { floor.value }
-  if allows<R>(floors, field, outward) { return Limit { value: outward } }
+  if allows<R>(floors, self, outward) { return Limit { value: outward } }
 
   // Each pass halves the number of F64s between the two.
   var outside = outward
   for _ in 0..64 {
     middle = F64.from_ordered_bits(u64((i128(inside.ordered_bits()) + outside.ordered_bits()) / 2))
-    if allows<R>(floors, field, middle) { inside = middle } else { outside = middle }
+    if allows<R>(floors, self, middle) { inside = middle } else { outside = middle }
   }
 
   value = if limit.is_open { outside } else { inside }

@@ -175,7 +175,7 @@ Drawn is Reading {
     })
   }
 
-  fn sample(_path: Str, _floors: Floors) -> Drawn fails Unreadable {
+  fn sample(edit _floors: Floors) -> Drawn fails Unreadable {
     if DrawnFields.list().find_where(span => span.first > span.last) is some(i) {
       fail Unreadable { field: "{i}", reason: :misread }
     }

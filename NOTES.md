@@ -17,6 +17,7 @@ None.
 11. The packed check accepts no reading that a site's limits reject. On an F32 field, it never accepts the F32 nearest to a limit that the site excludes.
 12. A field with no site limits gets the same words and report line as if there were none for any field.
 13. Site limits never change which guards a table has, or their positions.
+14. The guard that's collected for a float field accepts no value of that field that the record rejects.
 
 ## Other rules
 - A NaN reading is always rejected. An infinite one is accepted on a side that has no limit.
@@ -27,7 +28,7 @@ None.
 - A limited integer field also gets its type's range if that's 8 or 16 bits wide, and a lower limit of 0 if it's unsigned.
 - `Size`, `Ascii` and `SafeInt` have rules of their own, so such a field always gets a guard.
 - On an integer field, `n < 10` is packed as `n <= 9`. The check only compares with limits, so it doesn't notice a fraction in such a field.
-- A limit is refused as `misread` if it's a named constant that the compiler reports a little off, and that would change a table with no scales. That takes an F32 constant, or an F64 one on an F32 field. Writing the number in the rule mends it. If it's off by less, scales, losses and the report go by the limit that the record really has, as a value of the field's type.
+- A limit is refused as `misread` if it's a named constant that the compiler reports a little off, and that would change a table with no scales. That takes an F32 constant, or an F64 one on an F32 field. Writing the number in the rule mends it. If it's off by less, the collected guard, scales, losses and the report go by the limit that the record really has, as a value of the field's type.
 - A Decimal's range that holds 16-bit numbers but none of the Decimal's own, such as `2.1 < flow < 2.2` with one place, is refused by `guards_of`, as `no_decimal_fits`. One that only loses its Decimals to rounding is refused as `no_decimal_survives`, and one that holds no 16-bit number as `range_vanishes`.
 - A record or a distinct type that holds its own type is refused.
 - A guard with a tolerance is always refused for that tolerance, even if its range is empty or a limit is a NaN. But site limits that can't be used are refused for their own reason.

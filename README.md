@@ -21,7 +21,7 @@ demo/main.stet is a longer example. Build it with `stet build demo/main.stet -o 
 
 | Call | What it does |
 |-|-|
-| `guards_of<R>()` | Returns a `Guard` for each limited field of R, in the fields' order. It fails with `Unreadable` if some rule can't be packed, and with a `Refusal` if a range such as `3 <= flow <= 2` leaves no R to build, or if rounding leaves a Decimal none of its values. You can also write Guards by hand. |
+| `guards_of<R>()` | Returns a `Guard` for each limited field of R, in the fields' order, with the limits that R's report gives. It fails with `Unreadable` if some rule can't be packed, and with a `Refusal` if a range such as `3 <= flow <= 2` leaves no R to build, or if rounding leaves a Decimal none of its values. You can also write Guards by hand. |
 | `Table.of(guards)` | Rounds the limits into `table.ranges`. If a guard would be left with no finite number to accept, it fails with a `Refusal` that names the field. |
 | `Packing.of_record<R>(tolerances, site_limits)` | Makes R's `table` and its `report`. Either argument can be left out. With neither, the table is that of `Table.of(guards_of<R>())`. |
 | `Packing.by_hand(guards, tolerances)` | Makes a `table` and a `report` for guards whose fields can hold any F64. Don't give it what `guards_of` returned, since a Guard doesn't have its field's type. |
@@ -35,7 +35,7 @@ Safe rounding rejects a few good readings at the edges. Above, a pressure of exa
 
 The tables need a controller that compares subnormal numbers exactly. `flow > 0` is packed with the least subnormal as its lower limit, so a controller that treats them as 0 would accept 0.
 
-A check takes about 10 ns for a few guards, and 1.5 ns a guard for a large table, or 4 ns if it has scales (bench/main.stet). Finding 1,000 scales takes a few milliseconds. The time that `guards_of` or `Packing.of_record` takes grows with the square of the number of limited floats. It's 0.3 s for 1,300 of them, and from about 700 it's too much work for a `const`, so call it at run time, or once for each inner record.
+A check takes about 10 ns for a few guards, and 1.5 ns a guard for a large table, or 4 ns if it has scales (bench/main.stet). Finding 1,000 scales takes a few milliseconds. The time that `guards_of` or `Packing.of_record` takes grows with the square of the number of limited floats. It's about 12 ms for 1,000 of them, or 30 ms if their limits are constants of the other float type, or 0.1 s if those are F32 sums. A `const` can take about 1,800, 1,000 or 600 of those. For more, call it at run time, or once for each inner record.
 
 ## Tolerances and the report
 A tolerance says how far a field's limits may move, in its own units. It's given by the field's full name, such as `tank.ph`.
@@ -144,12 +144,13 @@ It isn't proved that a table is made whenever its tolerances and site limits can
 
 ## What's checked at run time
 Each call of `guards_of` or `Packing.of_record` tries the record's own guards on the record itself, even if one of them would vanish.
-- The record has to agree with each float field's guard about the 16-bit values on both sides of its limits. For a guard that doesn't vanish, it's proved that any range which agrees on those four values agrees on all 65,536. The code that builds the record to ask it is only tested.
-- `Packing.of_record` also finds the exact value at which the record stops allowing each float, and packs that as its limit, unless a site tightens it.
+- Both find the exact value at which the record stops allowing each float, and take that as its limit. The search, and the code that builds the record to ask it, are only tested.
+- Those limits have to round to the same 16-bit range as the ones that the compiler reported, or else both have to vanish. If they don't vanish, it's proved that the two then agree on all 65,536 values.
 - For an integer or a Decimal, the record only has to accept one value, at or above the lower limit. So its upper limit isn't confirmed.
 
 ## What's only tested
 - Collecting the guards from a record, giving each its own tolerance, and refusing the rules that aren't limits. The guards of each integer type, and of a Decimal with two places, are compared with the type itself on 132,001 values, which cover every 8-bit and 16-bit integer. So is each comparison in a generic record, on the values near 0.
+- That a float's guard accepts just the values that its field can hold. Limits that are constants of the other float type, or F32 sums, are compared with the type itself on both sides of each.
 - That a record's table accepts some value of each field, and that a Decimal is refused as vanishing only if none of its values would pass. Generated narrow ranges, of integers and of Decimals with 0 to 11 places, are compared with trying each of their values.
 - That a guard is refused for its tolerance only if no packing would meet it, and that a value of its field's type passes on a scale. For drawn guards of each kind of number, the search is compared with trying all 65,536 zeros of a unit, at the least tolerance that any meets and just below it.
 - That a guard gets no scale if it can do without, which refusal comes first when there are tolerances, and the rule on a Decimal's 15 digits.
@@ -161,3 +162,4 @@ Each call of `guards_of` or `Packing.of_record` tries the record's own guards on
 - That the package works for an importer. test/importer.sh adds it to a new project, releases and runs the examples above, and runs the tests in tests/ from there.
 - That 1,000 guards get their scales in under a second, and in a `const` (test/many_scales.sh).
 - That each of a record's 1,000 fields can have site limits and a scale (test/many_site_limits.sh).
+- That 1,000 guards with typed constants can be collected in a `const` (test/many_constants.sh).

@@ -4,16 +4,14 @@ part of steplimits
 
 // Returns a guard for each field that has a limit, in the order that the fields are declared. A
 // field of an inner record is named by its path, as in "pump.pressure". If several rules limit one
-// side of a field, the strictest wins.
+// side of a field, the strictest wins. Each has the limits that `Packing.of_record` reports for it.
 //
 // A guard that would vanish is left for `Table.of` to refuse, except in two cases. If no value is
 // found that obeys it, the other guards can't be confirmed. And if rounding leaves a Decimal none
 // of its values, `Table.of` couldn't tell, since a Guard doesn't have its field's type. This then
 // fails with the Refusal of the first guard that vanishes in any way.
 pub fn guards_of<R: Reading>() -> List<Guard> fails Unreadable | Refusal {
-  limited = limited_numbers<R>()
-  confirm<R>(limited)
-
+  limited = measured<R>(limited_numbers<R>(), site: Map())
   refusals = limited.filter_map(number => number.refusal())
   if refusals.any(refusal => refusal.reason is :no_decimal_survives) { fail refusals[0] }
   limited.map(number => number.guard)
@@ -107,22 +105,9 @@ fn limit_at(end: End, kind: Kind, inward: F64) -> Limit? {
   Limit { value, is_open: end.is_open }
 }
 
-// Tries the guards on the record itself, which has to agree with each float's guard about the
-// 16-bit values on both sides of its limits.
-//
-// A constant's text can differ from its value. That of "const x: F32 = 0.50000001" is "0.50000001",
-// even where it limits an F64, and that of an F32 sum is worked out as an F64.
-fn confirm<R: Reading>(limited: [Number]) fails Unreadable | Refusal {
-  floors = allowed_floors<R>(limited)
-  for number in limited {
-    if number.is_float() { confirm_edges<R>(floors, number) }
-  }
-}
-
 // Returns each number's floor, once the record has been built from them. The site only decides
 // which guard is named if it can't be.
-fn allowed_floors<R: Reading>(limited: [Number], site: Site = Map()) -> Floors
-    fails Unreadable | Refusal {
+fn allowed_floors<R: Reading>(limited: [Number], site: Site) -> Floors fails Unreadable | Refusal {
   var floors = Floors()
   for number in limited { set_floor(edit floors, number.position, number.floor()) }
   if problem_with<R>(floors) is some(problem) {
@@ -134,34 +119,14 @@ fn allowed_floors<R: Reading>(limited: [Number], site: Site = Map()) -> Floors
   floors
 }
 
-fn confirm_edges<R: Reading>(floors: Floors, number: Number) fails Unreadable {
-  guard = number.guard
-  if guard.edges().any(x => allows<R>(floors, number, x) != guard.accepts(x)) {
-    fail Unreadable { field: guard.field, reason: :misread }
-  }
-}
-
-// The 16-bit values on each side of each limit, which are enough to tell this guard from any that
-// would pack differently.
-fn Guard.edges(self) -> [F64; 4] {
-  claim every actual: Guard {
-    if has_room(self) and every x in result { actual.accepts(x) == @accepts(x) } {
-      every x: F16 { actual.accepts(widen(x)) == @accepts(widen(x)) }
-    }
+// Whether two guards get the same range with no scale, or both vanish.
+fn Guard.packs_like(self, other: Guard) -> Bool {
+  claim if result and has_room(self) {
+    every x: F16 { other.accepts(widen(x)) == @accepts(widen(x)) }
   }
 
-  below = Limit { value: @low.value, is_open: not @low.is_open }
-  above = Limit { value: @high.value, is_open: not @high.is_open }
-  [
-    or_nan(round_down(below)),
-    or_nan(round_up(@low)),
-    or_nan(round_down(@high)),
-    or_nan(round_up(above)),
-  ]
+  (@rounded() catch _ { none }) == (other.rounded() catch _ { none })
 }
-
-// A NaN stands in for a value beyond an infinity, since no guard accepts it.
-fn or_nan(x: F16?) -> F64 { x.map(value => widen(value)) else F64.nan() }
 
 // The number's rounded limits, or none if they vanish.
 fn Number.range(self) -> Range? {
@@ -228,8 +193,11 @@ fn problem_with<R: Reading>(take floors: Floors) -> Unreadable? {
   none
 }
 
-// Refuses what `confirm` does, and returns the numbers with the limits that the record really has.
-// A constant's text may be off by less than a 16-bit step, but a scale's steps can be far smaller.
+// Returns the numbers with the limits that the record really has, by trying values on it. It
+// refuses a float whose text would have packed differently with no scale.
+//
+// A constant's text can differ from its value. That of "const x: F32 = 0.50000001" is "0.50000001",
+// even where it limits an F64, and that of an F32 sum is worked out as an F64.
 fn measured<R: Reading>(limited: [Number], site: Site) -> List<Number> fails Unreadable | Refusal {
   claim if succeeds {
     result.size == limited.size
@@ -242,20 +210,21 @@ fn measured<R: Reading>(limited: [Number], site: Site) -> List<Number> fails Unr
     low = number.measure<R>(floors, number.guard.low, outward: -F64.infinity())
     high = number.measure<R>(floors, number.guard.high, outward: F64.infinity())
     guard = Guard { field: number.guard.field, low, high }
-    if guard != number.guard { confirm_edges<R>(floors, number) }
+    if not number.guard.packs_like(guard) {
+      fail Unreadable { field: guard.field, reason: :misread }
+    }
+
     Number { ..number, guard }
   })
 }
 
 // Finds where the record stops allowing a float, on the side of one limit.
 fn Number.measure<R: Reading>(self, floors: Floors, limit: Limit, outward: F64) -> Limit {
-  last = if limit.is_open { @step(limit.value, -outward) } else { limit.value }
-  if allows<R>(floors, self, last) {
-    if last == outward or not allows<R>(floors, self, @step(last, outward)) { return limit }
-  }
+  if @stops_at<R>(floors, limit, outward) { return limit }
+  guess = @guess<R>(floors, limit, outward)
+  if @stops_at<R>(floors, guess, outward) { return guess }
 
-  floor = @floor()
-  var inside = if floor.is_open { @step(floor.value, F64.infinity()) } else { floor.value }
+  var inside = @first_inside(@floor(), F64.infinity())
   if allows<R>(floors, self, outward) { return Limit { value: outward } }
 
   // Each pass halves the number of F64s between the two.
@@ -267,6 +236,47 @@ fn Number.measure<R: Reading>(self, floors: Floors, limit: Limit, outward: F64) 
 
   value = if limit.is_open { outside } else { inside }
   Limit { value: if @kind is :f32 { F64(F32(value)) } else { value }, is_open: limit.is_open }
+}
+
+// Whether the record allows the last value that a limit does, and rejects the next.
+fn Number.stops_at<R: Reading>(self, floors: Floors, limit: Limit, outward: F64) -> Bool {
+  last = @first_inside(limit, -outward)
+  allows<R>(floors, self, last)
+    and (last == outward or not allows<R>(floors, self, @step(last, outward)))
+}
+
+// A constant's real limit is an F32 near its text, so it's quicker to look there first. This moves
+// away from the text in steps that double until the record's answer changes, and then narrows that.
+fn Number.guess<R: Reading>(self, floors: Floors, limit: Limit, outward: F64) -> Limit {
+  text = limit.value
+  was_allowed = allows<R>(floors, self, f32_near(text, 0))
+  way = if was_allowed == (outward > 0.0) { 1 } else { -1 }
+  var reach = 1
+  while reach < f32s_in_a_step {
+    if allows<R>(floors, self, f32_near(text, way * reach)) != was_allowed { break }
+    reach *= 2
+  }
+
+  unchanged = reach / 2 + ((reach - 1) / 2).partition_point(n => {
+    allows<R>(floors, self, f32_near(text, way * (reach / 2 + 1 + n))) == was_allowed
+  })
+
+  steps = if was_allowed == limit.is_open { unchanged + 1 } else { unchanged }
+  Limit { ..limit, value: f32_near(text, way * steps) }
+}
+
+// From one normal 16-bit value to the next.
+const f32s_in_a_step = 1 << 13
+
+// The F32 that's some steps above the one nearest to `x`. It's a NaN if that's beyond an infinity.
+fn f32_near(x: F64, steps: Int) -> F64 {
+  bits = u32.of(i128(F32(x).ordered_bits()) + steps) else return F64.nan()
+  F64(F32.from_ordered_bits(bits))
+}
+
+// The value of a float field that's nearest to a limit and obeys it.
+fn Number.first_inside(self, limit: Limit, inward: F64) -> F64 {
+  if limit.is_open { @step(limit.value, inward) } else { limit.value }
 }
 
 // The next value of a float field's type.

@@ -1,6 +1,6 @@
 // A constant of one float type that limits a field of the other. The compiler reports it as its
 // text, which isn't quite the limit that the record has.
-import steplimits { Packing, Reading, Table, guards_of }
+import steplimits { Packing, Reading, Refusal, Table, guards_of }
 
 fn collected<R: Reading>() -> Text { "{guards_of<R>()[0]}" }
 
@@ -81,4 +81,36 @@ test "an F32's guard accepts just the values that its type does" {
   expect_exact_f32<NarrowOut>(x => NarrowOut.of(x) is not none)
   expect_exact_f32<NarrowOutOpen>(x => NarrowOutOpen.of(x) is not none)
   expect_exact_f32<NarrowSums>(x => NarrowSums.of(x) is not none)
+}
+
+fn within<R: Reading>(field: Text, tolerance: F64) -> Packing {
+  Packing.of_record<R>(Map.of_pairs([(field, tolerance)]))
+}
+
+const narrow_pa: F32 = 90000.7
+const wide_pa: F64 = 90000.3
+const least_hz: F32 = 49.99
+const most_hz: F32 = 49.995
+
+data Air { pa: F64 } where narrow_pa <= pa <= 110000
+data NarrowAir { pa: F32 } where wide_pa <= pa <= 110000
+data Grid { hz: F64 } where least_hz <= hz <= most_hz
+
+test "a guard that only a scale can hold is packed by its constant's real value" {
+  packing = within<Air>("pa", 1.0)
+  expect packing.table.pack() == [0x7f0a, 0x2329, 0xbb70, 0x67cf]
+  expect (packing.report[0].low_loss, packing.report[0].high_loss) == (0.0, 0.0)
+  expect packing.table.accepts([90_000.703125]) and not packing.table.accepts([90_000.7])
+  expect Packing.of_record<Air>() fails Refusal { field: "pa", reason: :range_vanishes }
+  expect Table.of(guards_of<Air>()) fails Refusal { field: "pa", reason: :range_vanishes }
+}
+
+test "so is an F32's, and a narrow one between two constants" {
+  air = within<NarrowAir>("pa", 1.0).table
+  expect air.ranges[0].scale() is not none and not air.accepts([90_000.296875])
+  expect air.accepts([90_002.0]) and air.accepts([109_999.0])
+
+  grid = within<Grid>("hz", 0.001).table
+  expect grid.ranges[0].scale() is not none and grid.accepts([49.992])
+  expect not grid.accepts([49.99]) and not grid.accepts([49.995])
 }

@@ -1,7 +1,7 @@
 # Notes
 
 ## Open questions
-None.
+- Should a guard that vanishes only by its constant's text always be refused as `misread`? With no tolerance, `x == half` is refused as `range_vanishes` if `half` is an F32 constant of 0.50000001, though its real value of 0.5 would pack. That happens when the record rejects the lower limit's text. It stays, since the ticket on F32 limits keeps every answer that it doesn't name. With a tolerance it's `misread`, by rule 9.
 
 ## Rules that must always hold
 1. A reading that the packed check accepts is always accepted by the original limits, on any scale. Those are the record's own, whatever limits a site gives.
@@ -28,7 +28,8 @@ None.
 - A limited integer field also gets its type's range if that's 8 or 16 bits wide, and a lower limit of 0 if it's unsigned.
 - `Size`, `Ascii` and `SafeInt` have rules of their own, so such a field always gets a guard.
 - On an integer field, `n < 10` is packed as `n <= 9`. The check only compares with limits, so it doesn't notice a fraction in such a field.
-- A limit is refused as `misread` if it's a named constant that the compiler reports a little off, and that would change a table with no scales. That takes an F32 constant, or an F64 one on an F32 field. Writing the number in the rule mends it. If it's off by less, the collected guard, scales, losses and the report go by the limit that the record really has, as a value of the field's type.
+- A limit is refused as `misread` if it's a named constant that the compiler reports a little off, and that would change a table with no scales. That takes an F32 constant, or an F64 one on an F32 field. Writing the number in the rule mends it. If it's off by less, or the range vanishes with no scale both by its text and by its value, the collected guard, scales, losses and the report go by the limit that the record really has, as a value of the field's type.
+- If some field has no value, the record may stop before it tests another's constants. That other field is then only named if it would be refused whichever float type they have.
 - A Decimal's range that holds 16-bit numbers but none of the Decimal's own, such as `2.1 < flow < 2.2` with one place, is refused by `guards_of`, as `no_decimal_fits`. One that only loses its Decimals to rounding is refused as `no_decimal_survives`, and one that holds no 16-bit number as `range_vanishes`.
 - A record or a distinct type that holds its own type is refused.
 - A guard with a tolerance is always refused for that tolerance, even if its range is empty or a limit is a NaN. But site limits that can't be used are refused for their own reason.

@@ -151,6 +151,7 @@ Each call of `guards_of` or `Packing.of_record` tries the record's own guards on
 ## What's only tested
 - Collecting the guards from a record, giving each its own tolerance, and refusing the rules that aren't limits. The guards of each integer type, and of a Decimal with two places, are compared with the type itself on 132,001 values, which cover every 8-bit and 16-bit integer. So is each comparison in a generic record, on the values near 0.
 - That a float's guard accepts just the values that its field can hold. Limits that are constants of the other float type, or F32 sums, are compared with the type itself on both sides of each.
+- That a guard with such a constant, whose range vanishes with no scale, is packed or refused as if the constant's value were written out. Drawn limits are tried on a stand-in for a record.
 - That a record's table accepts some value of each field, and that a Decimal is refused as vanishing only if none of its values would pass. Generated narrow ranges, of integers and of Decimals with 0 to 11 places, are compared with trying each of their values.
 - That a guard is refused for its tolerance only if no packing would meet it, and that a value of its field's type passes on a scale. For drawn guards of each kind of number, the search is compared with trying all 65,536 zeros of a unit, at the least tolerance that any meets and just below it.
 - That a guard gets no scale if it can do without, which refusal comes first when there are tolerances, and the rule on a Decimal's 15 digits.

@@ -18,13 +18,15 @@ pub trait Reading: Owned reads, builds {
 // times for each float, and making each field's path would take most of that time.
 internal type Floors = Deque<Limit>
 
-// `is_limited` says whether any rule has been applied to it. `ends` has the least and the greatest
-// value of its type, if a scale can reach those and they aren't in its guard already. `position`
-// counts the record's earlier numbers, whether or not they're limited.
+// `is_limited` says whether any rule has been applied to it, and `may_name_constant` whether one
+// has a limit that isn't written out in it. `ends` has the least and the greatest value of its
+// type, if a scale can reach those and they aren't in its guard already. `position` counts the
+// record's earlier numbers, whether or not they're limited.
 internal type Number {
   guard: Guard,
   kind: Kind,
   is_limited: Bool = false,
+  may_name_constant: Bool = false,
   ends: (F64, F64) = (-F64.max_value(), F64.max_value()),
   tolerance: F64? = none,
   position: Size = 0,

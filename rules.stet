@@ -72,6 +72,11 @@ fn apply(rule: Rule, path: Str, edit numbers: [Number]) fails Unreadable {
   }
 
   number.is_limited = true
+  if [range.low, range.high].any(
+    end => end is some(given) and not rule.source.words().has(given.words)
+  ) {
+    number.may_name_constant = true
+  }
 }
 
 fn field_of(rule: Rule, path: Str) -> Text { path_to(path, rule.range?.part else "") }
@@ -105,20 +110,6 @@ fn limit_at(end: End, kind: Kind, inward: F64) -> Limit? {
   Limit { value, is_open: end.is_open }
 }
 
-// Returns each number's floor, once the record has been built from them. The site only decides
-// which guard is named if it can't be.
-fn allowed_floors<R: Reading>(limited: [Number], site: Site) -> Floors fails Unreadable | Refusal {
-  var floors = Floors()
-  for number in limited { set_floor(edit floors, number.position, number.floor()) }
-  if problem_with<R>(floors) is some(problem) {
-    refusals = limited.filter_map(number => number.refusal(site))
-    if refusals.any(refusal => refusal.field == problem.field) { fail refusals[0] }
-    fail problem
-  }
-
-  floors
-}
-
 // Whether two guards get the same range with no scale, or both vanish.
 fn Guard.packs_like(self, other: Guard) -> Bool {
   claim if result and has_room(self) {
@@ -148,11 +139,15 @@ fn Number.packed(self) -> Range fails Refusal {
   range = @guard.rounded()
   if @kind is not :decimal(_) or @can_pass(range) { return range }
 
+  reason: RefusalReason = if @has_a_value() { :no_decimal_survives } else { :no_decimal_fits }
+  fail Refusal { field: @guard.field, reason }
+}
+
+// Whether the guard accepts some finite value that the field can hold.
+fn Number.has_a_value(self) -> Bool {
   low = @guard.low
   start = if low.is_open { low.value.nextafter(F64.infinity()) } else { low.value }
-  had_a_value = @first_value_from(start) is some(value) and @guard.high.caps(value)
-  reason: RefusalReason = if had_a_value { :no_decimal_survives } else { :no_decimal_fits }
-  fail Refusal { field: @guard.field, reason }
+  @first_value_from(start) is some(value) and @guard.high.caps(value)
 }
 
 // Whether some finite value that the field can hold lies in the range.
@@ -160,38 +155,9 @@ fn Number.can_pass(self, range: Range) -> Bool {
   @first_value_from(range.least()) is some(value) and value <= range.greatest()
 }
 
-// Where a number's samples start. Only a float can hold its rounded limit exactly, and the others'
-// own limits may have lost digits as F64s if they're far below what a table holds.
-fn Number.floor(self) -> Limit {
-  if @is_float() {
-    return if @range() is some(range) { Limit { value: widen(range.low()) } } else { @guard.low }
-  }
-
-  start = min(least_finite, @guard.high.value - 1.0)
-  if @guard.low.value < start { Limit { value: start } } else { @guard.low }
-}
-
 const least_finite = -65_504.0
 
 fn Number.is_float(self) -> Bool { @kind is :f64 | :f32 }
-
-// Whether the record's own rules allow a value in one field, with the others at their floors.
-fn allows<R: Reading>(floors: Floors, number: Number, value: F64) -> Bool {
-  var moved = copy floors
-  set_floor(edit moved, number.position, Limit { value })
-  problem_with<R>(moved) is none
-}
-
-fn set_floor(edit floors: Floors, position: Size, floor: Limit) {
-  while floors.size <= position { floors.push_back(no_floor) }
-  floors[position] = floor
-}
-
-// Why no R can be built from these floors, or none if one can.
-fn problem_with<R: Reading>(take floors: Floors) -> Unreadable? {
-  _ = R.sample(edit floors) catch problem { return problem }
-  none
-}
 
 // Returns the numbers with the limits that the record really has, by trying values on it. It
 // refuses a float whose text would have packed differently with no scale.
@@ -224,7 +190,7 @@ fn Number.measure<R: Reading>(self, floors: Floors, limit: Limit, outward: F64) 
   guess = @guess<R>(floors, limit, outward)
   if @stops_at<R>(floors, guess, outward) { return guess }
 
-  var inside = @first_inside(@floor(), F64.infinity())
+  var inside = @first_inside(floors.get(@position) else no_floor, F64.infinity())
   if allows<R>(floors, self, outward) { return Limit { value: outward } }
 
   // Each pass halves the number of F64s between the two.

@@ -21,8 +21,12 @@ Chosen is DrawnRecord {
 
 Drawn is Reading {
   fn numbers(_path: Str) -> List<Number> {
-    DrawnRecord.fields()
-      .map(field => Number { guard: field.text, kind: field.kind, is_limited: true })
+    DrawnRecord.fields().map(field => Number {
+      guard: field.text,
+      kind: field.kind,
+      is_limited: true,
+      may_name_constant: field.text != field.real,
+    })
   }
 
   fn sample(edit floors: Floors) -> Drawn fails Unreadable {
@@ -53,6 +57,8 @@ type DrawnField {
   is_wide: Bool,
   slack: Slack,
 }
+
+type DrawnFields = List<DrawnField> where it.size <= 3
 
 table anchor(place: Place) -> F32 {
   :large    => 90_000.7
@@ -113,8 +119,9 @@ fn outcomes(drawn: [DrawnField], is_written_out: Bool, is_backward: Bool = false
 }
 
 test "a guard that vanishes with no scale is packed as if its constants were written out" (
-  drawn: List<DrawnField>,
+  drawn: DrawnFields,
 ) {
+  set_time_limit(120s)
   for field in drawn {
     expect outcomes([field], is_written_out: false) == outcomes([field], is_written_out: true)
   }

@@ -2,7 +2,7 @@
 
 pub module
 
-part fields, packing, rules, search, site, words, proofs/words
+part fields, floors, packing, rules, search, site, words, proofs/words
 
 import half { F16, F16Pair }
 import type_parts { End, Nothing, Optional, Rule }

@@ -114,3 +114,54 @@ test "so is an F32's, and a narrow one between two constants" {
   expect grid.ranges[0].scale() is not none and grid.accepts([49.992])
   expect not grid.accepts([49.99]) and not grid.accepts([49.995])
 }
+
+fn outcome<R: Reading>(field: Text, tolerance: F64) -> Text {
+  ("{within<R>(field, tolerance).report}") catch e { "{e}" }
+}
+
+// These are 90000.625 and 90010.25, which is a few F32 steps from each one's text.
+const low_sum: F32 = 1_000_000.65 - 910_000.0
+const high_sum: F32 = 1_000_000.28 - 909_990.0
+const vast: F64 = 1e39
+
+type Exactly = F64 where it == narrow_pa
+type Summed = F64 where low_sum <= it <= high_sum
+type ExactlySummed = F64 where it == low_sum
+type Endless = F32 where 70_000 <= it <= vast
+type Emptied = F64 where narrow_pa <= it <= 90_000.701
+
+test "a range is found however little of it the text has, and an empty one isn't misread" {
+  expect limits_within<Exactly>() == [90_000.703125, 90_000.703125]
+  expect limits_within<Summed>() == [90_000.625, 90_010.25]
+  expect limits_within<ExactlySummed>() == [90_000.625, 90_000.625]
+  expect limits_within<Endless>() == [70_000.0, F64(F32.max_value())]
+  expect outcome<Emptied>("", 1.0) == ": no packing meets its tolerance of 1"
+}
+
+fn limits_within<R: Reading>() -> [F64; 2] {
+  guard = within<R>("", F64.infinity()).report[0].guard
+  expect guards_of<R>() == [guard]
+  [guard.low.value, guard.high.value]
+}
+
+// Only the constant's real value meets a tolerance of 0. The last two test `flow` first.
+data Tried { pa: F64, flow: F64 } where narrow_pa <= pa <= 110000, 3 <= flow <= 2
+data Hidden { pa: F64, flow: F64 } where 3 <= flow <= 2, narrow_pa <= pa <= 110000
+data Written { pa: F64, flow: F64 } where 3 <= flow <= 2, 90000.7 <= pa <= 110000
+
+test "a constant's text isn't blamed when another field has no value" {
+  expect outcome<Tried>("pa", 0.0) == "flow: no 16-bit number lies between its limits"
+  expect outcome<Hidden>("pa", 0.0) == "flow: no 16-bit number lies between its limits"
+  expect outcome<Written>("pa", 0.0) == "pa: no packing meets its tolerance of 0"
+}
+
+// As an F32, this is 0.5.
+const over_half: F32 = 0.50000001
+
+data Half { x: F64 } where x == over_half
+
+test "a guard that vanishes only by its text is refused, but not for its tolerance" {
+  expect outcome<Half>("x", 1.0)
+    == "x: its limits can't be read exactly, so write them out as numbers"
+  expect guards_of<Half>() fails Refusal { field: "x", reason: :range_vanishes }
+}

@@ -1,5 +1,5 @@
 // A site's limits on an F32 field, where they seldom fall on one of its values.
-import steplimits { Guard, Limit, Packing, Reading }
+import steplimits { Guard, Limit, Packing, Reading, Refusal }
 
 fn closed(value: F64) -> Limit { Limit { value } }
 fn open(value: F64) -> Limit { Limit { value, is_open: true } }
@@ -80,4 +80,15 @@ test "a guard passes just the F32s that the site's limit does" (eighths: Eighths
     expect packing.report[0].guard.accepts(x) == passes(limit, is_upper, x)
     if packing.table.accepts([x]) { expect passes(limit, is_upper, x) }
   }
+}
+
+const top: F64 = 3.7
+
+data Pump { x: F32 } where 2 <= x <= top
+
+test "a site may repeat a limit that's an F64 constant" {
+  packing = packed<Pump>(closed(2.5), closed(top))
+  expect packing.table.pack() == [0x4100, 0x4366]
+  expect "{packing.report[0].guard}" == "2.5 <= x <= 3.6999998092651367"
+  expect packed<Pump>(high: closed(3.7000001)) fails Refusal { reason: :looser_than_record(_), .. }
 }

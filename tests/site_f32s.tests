@@ -1,5 +1,5 @@
 // A site's limits on an F32 field, where they seldom fall on one of its values.
-import steplimits { Guard, Limit, Packing, Reading, Refusal }
+import steplimits { Guard, Limit, Packing, Reading, Refusal, guards_of }
 
 fn closed(value: F64) -> Limit { Limit { value } }
 fn open(value: F64) -> Limit { Limit { value, is_open: true } }
@@ -91,4 +91,56 @@ test "a site may repeat a limit that's an F64 constant" {
   expect packing.table.pack() == [0x4100, 0x4366]
   expect "{packing.report[0].guard}" == "2.5 <= x <= 3.6999998092651367"
   expect packed<Pump>(high: closed(3.7000001)) fails Refusal { reason: :looser_than_record(_), .. }
+}
+
+// The nearest F32 is above 3.7, and below 3.8.
+const higher_top: F64 = 3.8
+
+data Written { x: F32 } where -3.8 <= x <= 3.7
+data WrittenOpen { x: F32 } where -3.8 < x < 3.7
+data Named { x: F32 } where -higher_top <= x <= top
+data NamedOpen { x: F32 } where -higher_top < x < top
+data Swapped { x: F32 } where -top <= x < higher_top
+data Even { x: F32 } where -3.5 < x <= 3.5
+
+// Tries a site's limit near one of R's own.
+fn expect_looser_only_if_it_passes_more<R: Reading>(
+  eighths: Eighths,
+  is_open: Bool,
+  is_upper: Bool,
+) {
+  own = guards_of<R>()[0]
+  anchor = F32(if is_upper { own.high.value } else { own.low.value })
+  limit = Limit { value: near(anchor, eighths), is_open }
+  site = one_sided(limit, is_upper)
+  if f32s_around(anchor).any(x => passes(limit, is_upper, x) and not own.accepts(x)) {
+    expect packed<R>(site.low, site.high) fails Refusal { reason: :looser_than_record(_), .. }
+    return
+  }
+
+  guard = packed<R>(site.low, site.high).report[0].guard
+  for x in f32s_around(anchor) { expect guard.accepts(x) == passes(limit, is_upper, x) }
+  for x in [limit.value, F64(anchor)] {
+    if guard.accepts(x) { expect own.accepts(x) and site.accepts(x) }
+  }
+}
+
+test "a limit is looser just if it passes an F32 that the record rejects" {
+  (eighths, is_open, is_upper) = (each(-20..=20), each(false, true), each(false, true))
+  expect_looser_only_if_it_passes_more<Written>(eighths, is_open, is_upper)
+  expect_looser_only_if_it_passes_more<WrittenOpen>(eighths, is_open, is_upper)
+  expect_looser_only_if_it_passes_more<Named>(eighths, is_open, is_upper)
+  expect_looser_only_if_it_passes_more<NamedOpen>(eighths, is_open, is_upper)
+  expect_looser_only_if_it_passes_more<Swapped>(eighths, is_open, is_upper)
+  expect_looser_only_if_it_passes_more<Even>(eighths, is_open, is_upper)
+}
+
+const largest: F32 = 3.4028235e38
+
+data Finite { x: F32 } where -largest <= x <= largest
+
+test "a limit beyond every finite F32 passes no more than the largest does" {
+  beyond = each(closed(1e300), open(1e300), open(F64.infinity()))
+  expect packed<Finite>(Limit { ..beyond, value: -beyond.value }, beyond).report
+    == Packing.of_record<Finite>().report
 }

@@ -42,6 +42,5 @@
 - A scale with no limits after it is damaged as `empty_range`, unless the number of words is odd, which is always `odd_size`.
 - Of several bad names in site limits, the one that first appears earliest is refused, so `a, unknown, a` names `a`. That comes ahead of `misread`. A name with no guard is refused for that, even if it's given twice.
 - In site limits, an included infinity on its own side is a side that's left out. A name with both sides left out changes nothing, but still has to be a guard's, and be given once.
-- A site's limit is compared with the guard's as the report gives it, so `coolant <= 81.5` is looser than `coolant < 81.5`, and a u8's `duty <= 300` is looser than its type's 255. If a guard has both a NaN and a looser limit, it's refused for the NaN.
+- Except on an F32, a site's limit is compared with the guard's as the report gives it, so `coolant <= 81.5` is looser than `coolant < 81.5`, and a u8's `duty <= 300` is looser than its type's 255. If a guard has both a NaN and a looser limit, it's refused for the NaN.
 - On an integer field, a site's `n < 10` or `n <= 9.5` becomes `n <= 9`. If that leaves no integer, the guard is refused as `no_integer_fits`.
-- On an F32 field, a site's limit isn't looser if it's the record's once it's rounded to an F32. The guard gets the stricter of the two, as F64s.

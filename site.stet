@@ -97,7 +97,7 @@ fn Number.at_site(self, site: Site) -> Number fails Refusal {
     else => written
   }
 
-  // A rule's 3.8 on an F32 is a little less than a site's 3.8, but the site has only repeated it.
+  // A site's 3.7 may lie beyond an F32's limit of 3.6999998, and still pass no more of its values.
   compared = if @kind is :f32 { given.on_f32s() } else { given }
   if compared.loosens(@guard) { fail Refusal { field, reason: :looser_than_record(@guard) } }
 
@@ -144,10 +144,11 @@ fn Guard.excluding_nearest_f32s(self) -> Guard {
   guard
 }
 
-// Rounds each limit to the nearest F32, if that's stricter.
+// Moves each limit in to the last F32 that it allows.
 fn Guard.on_f32s(self) -> Guard {
-  low = Limit { ..@low, value: F64(F32(@low.value)) }
-  high = Limit { ..@high, value: F64(F32(@high.value)) }
+  (least, most) = (F32(@low.value), F32(@high.value))
+  low = Limit { value: if @low.floors(least) { least } else { least.nextafter(F32.infinity()) } }
+  high = Limit { value: if @high.caps(most) { most } else { most.nextafter(-F32.infinity()) } }
   @within(Guard { field: @field, low, high })
 }
 

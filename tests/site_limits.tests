@@ -71,6 +71,27 @@ test "a site's limits can meet a tolerance that the record's can't" {
   expect words<Pump>([at_most("coolant", 75.0)], exact) == [0xfc00, 0x54b0, 0x4034, 0x4399]
 }
 
+test "limits that cross are refused as they are with no tolerance" {
+  expect refusal_of<Pump>([at_least("pressure", 4.0)], within("pressure", 1.0))
+    == "pressure: no 16-bit number lies between its limits"
+}
+
+type Tenths = Decimal(1)
+
+data Tank { ph: Tenths } where 7 <= ph <= 8
+
+test "so are limits that hold none of a Decimal's values" {
+  expect refusal_of<Tank>([between("ph", 7.31, 7.39)], within("ph", 1.0))
+    == "ph: no value of its Decimal type lies between its limits"
+}
+
+test "limits that hold a value are still packed or refused by their tolerance" {
+  expect words<Pump>([between("pressure", 3.001, 3.0015)], within("pressure", 1.0)).size == 6
+  below = Guard { field: "pressure", high: Limit { value: 3.5, is_open: true } }
+  expect refusal_of<Pump>([below], within("pressure", 0.0))
+    == "pressure: no packing meets its tolerance of 0"
+}
+
 data Station { pump: Pump }
 
 test "site limits need a guard's full name" {

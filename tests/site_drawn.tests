@@ -1,5 +1,5 @@
 // Generated site limits, compared with trying the field's values and with guards written by hand.
-import steplimits { Guard, Limit, Packing, Reading, Refusal, Tolerances }
+import steplimits { Guard, Limit, Packing, Reading, Refusal, RefusalReason, Tolerances }
 
 // Limits are in twentieths, so they fall on, between and beyond the values of each type.
 type Twentieths = Int where -110 <= it <= 110
@@ -114,4 +114,79 @@ test "any F64 as a site's limit is safe or refused" (limit: Limit, slack: Slack)
   expect_safe<Narrow>(site, slack)
   expect_safe<Fixed>(site, slack)
   expect_safe<Whole>(site, slack)
+}
+
+fn reason_for<R: Reading>(site: Guard, slack: Slack) -> RefusalReason? {
+  _ = Packing.of_record<(Bool, R)>(tolerances_for(slack), [site]) catch e {
+    Refusal(refusal) = e else panic("the record should be readable")
+    return refusal.reason
+  }
+
+  none
+}
+
+// A tolerance is to blame, or else makes no difference, by whether the field is left a value.
+fn expect_blame<R: Reading>(site: Guard, slack: Slack, has_a_value: Bool) {
+  (reason, untold) = (reason_for<R>(site, slack), reason_for<R>(site, :untold))
+  if has_a_value and untold is not some(:looser_than_record(_)) {
+    expect reason is none | some(:tolerance_not_met(_) | :too_many_digits(_))
+  } else {
+    expect reason is not none and reason == untold
+  }
+}
+
+// Fortieths have a float between any two limits that differ.
+fn expect_blame_on_each_type(site: Guard, slack: Slack) {
+  fortieths = List.filled_by(401, i => i - 200)
+  good = fortieths.filter(n => site.accepts(F64(n) / 40.0))
+  expect_blame<Wide>(site, slack, not good.is_empty())
+  expect_blame<Fixed>(site, slack, good.any(n => n % 4 == 0))
+  expect_blame<Whole>(site, slack, good.any(n => n % 40 == 0))
+  expect_blame<Narrow>(site, slack, good.any(n => site.accepts(F32(F64(n) / 40.0))))
+}
+
+type Gap = Int where -3 <= it <= 3
+
+test "a tolerance is blamed only if the site leaves the field a value" (
+  low: End,
+  gap: Gap,
+  is_open: Bool,
+) {
+  high = End { at: (low.at + gap).clamp(-110, 110), is_open }
+  site = each(site_between(low, high), site_between(low, none), site_between(none, high))
+  expect_blame_on_each_type(site, each(:zero, :small, :any_loss))
+}
+
+data Positive<N: Number> { x: N } where x > 0
+data Negative<N: Number> { x: N } where x < 0
+
+// `size` is a power of ten, and N has values up to `most` on each side that it has.
+fn expect_blame_beyond<N: Number + Reading>(size: F64, most: F64, is_signed: Bool = true) {
+  above = Guard { field: "1.x", low: Limit { value: size } }
+  expect_blame<Positive<N>>(above, :any_loss, size <= most)
+  below = Guard { field: "1.x", high: Limit { value: -size } }
+  if is_signed { expect_blame<Negative<N>>(below, :any_loss, size <= most) }
+}
+
+type Finest = Decimal(11)
+
+test "nor is it blamed for limits beyond the field's type" {
+  size = each(1e2, 1e5, 1e8, 1e10, 1e18, 1e19, 1e20, 1e38, 1e39, 1e308, F64.infinity())
+  expect_blame_beyond<F64>(size, F64.max_value())
+  expect_blame_beyond<F32>(size, 3.4e38)
+  expect_blame_beyond<i16>(size, 32_767.0)
+  expect_blame_beyond<i32>(size, 2.1e9)
+  expect_blame_beyond<u32>(size, 4.2e9, is_signed: false)
+  expect_blame_beyond<Int>(size, 9.2e18)
+  expect_blame_beyond<u64>(size, 1.8e19, is_signed: false)
+  expect_blame_beyond<i128>(size, 1.7e38)
+  expect_blame_beyond<Tenths>(size, 9.2e17)
+  expect_blame_beyond<Finest>(size, 9.2e7)
+}
+
+type Hundredths = Int where 1 <= it <= 9_000_000_000
+
+test "a Decimal that's finer than an F64 has a value at any limit" (at: Hundredths) {
+  limit = Limit { value: F64(at) / 100.0 }
+  expect_blame<Positive<Finest>>(Guard { field: "1.x", low: limit, high: limit }, :zero, true)
 }

@@ -32,7 +32,7 @@
 - If some field has no value, the record may stop before it tests another's constants. That other field is then only named if it would be refused whichever float type they have.
 - A Decimal's range that holds 16-bit numbers but none of the Decimal's own, such as `2.1 < flow < 2.2` with one place, is refused by `guards_of`, as `no_decimal_fits`. One that only loses its Decimals to rounding is refused as `no_decimal_survives`, and one that holds no 16-bit number as `range_vanishes`.
 - A record or a distinct type that holds its own type is refused.
-- A guard with a tolerance is always refused for that tolerance, even if its range is empty or a limit is a NaN. But site limits that can't be used are refused for their own reason.
+- A guard with a tolerance is always refused for that tolerance, even if its range is empty or a limit is a NaN. But site limits that can't be used are refused for their own reason. So is a guard whose range was already empty, if a site gives it a limit.
 - Of several bad tolerances, the first that was given is named. That comes after a rule that isn't a plain limit, and ahead of `misread`. A field with no rule has no guard, so a tolerance for it is refused.
 - A tolerance can be infinite, and -0 counts as 0. If guards that are written by hand share a name, its tolerance holds for each.
 - A loss is measured from the guard's limit. So an integer's `n < 10` loses nothing at 9, and the ends of its type that the guard has, such as a u32's 0, are held to the tolerance too.

@@ -95,7 +95,7 @@ false
 - The table has the same guards in the same positions, in whatever order the site gives its limits.
 - **A site can only tighten a limit.** `pressure <= 4` is refused, since it would pass readings that the record rejects. So give the record the widest limits that any site may have. On an F32 field, a limit is only looser if it passes an F32 that the record's limit on that side rejects, and the guard gets the stricter of the two.
 - A name that has no guard, or is given twice, is refused. That comes after a bad tolerance, and ahead of any guard. A field with no rule has no guard.
-- A guard is also refused by name if a site's limit is a NaN, or if its new limits leave none of its field's values to pass. On an integer, `n < 10` and `n <= 9.5` both become `n <= 9`.
+- A guard is also refused by name if a site's limit is a NaN, or if its new limits leave none of its field's values to pass. If they hold no finite value of its field, it gets the refusal that it would with no tolerance, since none could help. On an integer, `n < 10` and `n <= 9.5` both become `n <= 9`.
 
 ## Scales, for a controller
 A scale has a unit, which is a power of ten from 10^-9 to 10^9, and a zero, from -32,768 to 32,767. On it, the 16-bit number h stands for (zero + h) × unit, worked out exactly and rounded once to the nearest 64-bit float. To stay safe, a controller has to:
@@ -156,7 +156,7 @@ Each call of `guards_of` or `Packing.of_record` tries the record's own guards on
 - That a guard is refused for its tolerance only if no packing would meet it, and that a value of its field's type passes on a scale. For drawn guards of each kind of number, the search is compared with trying all 65,536 zeros of a unit, at the least tolerance that any meets and just below it.
 - That a guard gets no scale if it can do without, which refusal comes first when there are tolerances, and the rule on a Decimal's 15 digits.
 - That a value on a scale is rounded only once, by comparing it with the exact value in decimal digits, and which words stand for which scale.
-- When site limits are refused, and which refusal comes first. Generated limits on an F64, an F32, an integer and a Decimal are compared with trying the field's values, which also tests that one of them passes, and that the other fields get the same words and report lines. An F32's are also tried at every eighth of a step around the record's own.
+- When site limits are refused, and which refusal comes first. Generated limits on an F64, an F32, an integer and a Decimal are compared with trying the field's values, which also tests that one of them passes, and that the other fields get the same words and report lines. So are limits that leave no value, which mustn't be blamed on a tolerance. An F32's are also tried at every eighth of a step around the record's own.
 - The report's packed limits and losses.
 - That the rounding follows IEEE 754's definition, in every gap between two 16-bit values.
 - The wording of messages.

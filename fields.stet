@@ -20,7 +20,7 @@ internal type Floors = Deque<Limit>
 
 // `is_limited` says whether any rule has been applied to it, and `may_name_constant` whether one
 // has a limit that isn't written out in it. `ends` has the least and the greatest value of its
-// type, if a scale can reach those and they aren't in its guard already. `position` counts the
+// type, if they aren't in its guard already. `position` counts the
 // record's earlier numbers, whether or not they're limited.
 internal type Number {
   guard: Guard,
@@ -51,10 +51,16 @@ fn Kind.at_or_above(self, x: F64) -> F64 {
     :f32 => F64(if F64(F32(x)) < x { F32(x).nextafter(F32.infinity()) } else { F32(x) })
     :whole => x.ceil()
     :decimal(places) => {
-      // The product can round across a whole number, so its ceiling could be a unit off.
+      // From 2^53 units, Decimals are closer together than F64s, so each F64 is one's reading.
       nearest = (x * units_in_one(places)).round()
-      units = if nearest / units_in_one(places) < x { nearest + 1.0 } else { nearest }
-      units / units_in_one(places)
+      if nearest.abs() >= F64(1 << 53) { return x }
+
+      // The product can round across a whole number, so its ceiling could be a unit off.
+      for units in [nearest - 1.0, nearest] {
+        if units / units_in_one(places) >= x { return units / units_in_one(places) }
+      }
+
+      (nearest + 1.0) / units_in_one(places)
     }
   }
 }
@@ -107,47 +113,49 @@ i16 is Reading {
 }
 
 u32 is Reading {
-  fn numbers(path: Str) -> List<Number> {
-    guard = Guard { field: path, low: Limit { value: 0.0 } }
-    [Number { guard, kind: :whole, ends: (0.0, F64(u32.max_value())) }]
-  }
-
+  fn numbers(path: Str) -> List<Number> { wide(path, 0, u32.max_value()) }
   fn sample(edit floors: Floors) -> u32 {
     u32(next_floor(edit floors).value.to_int_clamped(u32.min_value(), u32.max_value()))
   }
 }
 
 u64 is Reading {
-  fn numbers(path: Str) -> List<Number> { whole(path, low: 0.0) }
+  fn numbers(path: Str) -> List<Number> { wide(path, 0, u64.max_value()) }
   fn sample(edit floors: Floors) -> u64 {
     u64(next_floor(edit floors).value.to_int_clamped(low: 0))
   }
 }
 
 i32 is Reading {
-  fn numbers(path: Str) -> List<Number> {
-    ends = (F64(i32.min_value()), F64(i32.max_value()))
-    [Number { guard: Guard { field: path }, kind: :whole, ends }]
-  }
-
+  fn numbers(path: Str) -> List<Number> { wide(path, i32.min_value(), i32.max_value()) }
   fn sample(edit floors: Floors) -> i32 {
     i32(next_floor(edit floors).value.to_int_clamped(i32.min_value(), i32.max_value()))
   }
 }
 
 Int is Reading {
-  fn numbers(path: Str) -> List<Number> { whole(path) }
+  fn numbers(path: Str) -> List<Number> { wide(path, Int.min_value(), Int.max_value()) }
   fn sample(edit floors: Floors) -> Int { next_floor(edit floors).value.to_int_clamped() }
 }
 
 i128 is Reading {
-  fn numbers(path: Str) -> List<Number> { whole(path) }
+  fn numbers(path: Str) -> List<Number> { wide(path, i128.min_value(), i128.max_value()) }
   fn sample(edit floors: Floors) -> i128 { i128(next_floor(edit floors).value.to_int_clamped()) }
 }
 
-fn whole(path: Str, low: F64 = -F64.infinity(), high: F64 = F64.infinity()) -> List<Number> {
+fn whole(path: Str, low: F64, high: F64) -> List<Number> {
   guard = Guard { field: path, low: Limit { value: low }, high: Limit { value: high } }
   [Number { guard, kind: :whole }]
+}
+
+// Of a wide integer's ends, only an unsigned one's 0 is a limit.
+fn wide(path: Str, least: i128, greatest: i128) -> List<Number> {
+  guard = Guard {
+    field: path,
+    low: Limit { value: if least == 0 { 0.0 } else { -F64.infinity() } },
+  }
+
+  [Number { guard, kind: :whole, ends: (F64(least), F64(greatest)) }]
 }
 
 every Decimal is Reading {

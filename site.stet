@@ -106,7 +106,14 @@ fn Number.at_site(self, site: Site) -> Number fails Refusal {
     fail Refusal { field, reason: :no_integer_fits }
   }
 
-  Number { ..self, guard }
+  // No tolerance could help a guard that the site leaves no value, so it's refused as if it had
+  // none.
+  tuned = Number { ..self, guard }
+  if written != Guard { field } and not tuned.has_a_value() {
+    _ = Number { ..tuned, tolerance: none }.packed()
+  }
+
+  tuned
 }
 
 // The stricter limit on each side.

@@ -93,7 +93,11 @@ test "an F64 is packed as the same guard would be by hand" (low: End, high: End,
   site = site_between(low, high)
   tolerances = tolerances_for(slack)
   tuned = ("{Packing.of_record<(Bool, Wide)>(tolerances, [site]).report}") catch e { "{e}" }
-  by_hand = ("{Packing.by_hand([site], tolerances).report}") catch e { "{e}" }
+
+  // Limits that leave no value are refused as they are with no tolerance.
+  is_empty = low.at > high.at or (low.at == high.at and (low.is_open or high.is_open))
+  kept = if is_empty { Tolerances() } else { tolerances }
+  by_hand = ("{Packing.by_hand([site], kept).report}") catch e { "{e}" }
   if low.at >= -100 and high.at <= 100 {
     expect tuned == by_hand
   } else {
@@ -187,6 +191,7 @@ test "nor is it blamed for limits beyond the field's type" {
 type Hundredths = Int where 1 <= it <= 9_000_000_000
 
 test "a Decimal that's finer than an F64 has a value at any limit" (at: Hundredths) {
-  limit = Limit { value: F64(at) / 100.0 }
+  // The smaller ones have about as many units as an F64 can count.
+  limit = Limit { value: F64(each(at, 1 + at % 10_000_000, 5_714_540_539)) / 100.0 }
   expect_blame<Positive<Finest>>(Guard { field: "1.x", low: limit, high: limit }, :zero, true)
 }

@@ -163,6 +163,19 @@ test "a site may repeat the record's limits, or give none" {
 
 data Reversed { flow: F64 } where 3 <= flow <= 2
 
+const not_a_number = 0.0 / 0.0
+
+data Undefined { flow: F64 } where flow > not_a_number
+
+test "a record's own empty range is refused for its tolerance, unless the site limits it" {
+  tolerance = within("flow", 1.0)
+  expect refusal_of<Reversed>([Guard { field: "flow" }], tolerance)
+    == "flow: no packing meets its tolerance of 1"
+  site = [at_most("flow", 1.0)]
+  expect refusal_of<Reversed>(site, tolerance) == "flow: no 16-bit number lies between its limits"
+  expect refusal_of<Undefined>(site, tolerance) == "flow: one of its limits isn't a number"
+}
+
 test "the first refused guard goes by the site's limits, even if no record can be built" {
   expect words<(Pump, Reversed)>([at_most("0.pressure", each(F64.nan(), 4.0, 2.0))]) fails Refusal {
     field: "0.pressure",

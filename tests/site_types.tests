@@ -82,9 +82,9 @@ test "a tighter limit isn't refused for rounding to an F32's excluded one" {
   expect (guard.low, guard.high) == (closed(1e-50), closed(0.999999999))
 }
 
-test "a scale has to pass an F32 within the site's limits" {
+test "a site's limits have to hold an F32, even if a scale holds them" {
   expect line_for<Inward>(closed(2.3), closed(2.3), 0.0) fails Refusal {
-    reason: :tolerance_not_met(_),
+    reason: :range_vanishes,
     ..,
   }
 }
@@ -98,7 +98,7 @@ test "a site's limits have to leave a Decimal one of its values" {
   exact = line_for<Ph>(closed(7.3), closed(7.4), 0.0)
   expect (exact.least, exact.greatest) == (7.3, 7.4)
   expect line_for<Ph>(closed(7.31), closed(7.39), infinity) fails Refusal {
-    reason: :tolerance_not_met(_),
+    reason: :no_decimal_fits,
     ..,
   }
 }

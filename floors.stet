@@ -89,16 +89,14 @@ fn Number.refusal_if_unbuilt<R: Reading>(
   }
 
   if not @may_name_constant { return @refusal(site) }
-  readings = @readings()
-  for reading in readings {
-    if @stops_at<R>(floors, reading.guard.low, outward: -F64.infinity())
-        and @stops_at<R>(floors, reading.guard.high, outward: F64.infinity()) {
-      return reading.refusal(site)
-    }
+  if @limit_near<R>(floors, @guard.low, outward: -F64.infinity()) is some(low)
+      and @limit_near<R>(floors, @guard.high, outward: F64.infinity()) is some(high) {
+    guard = Guard { ..@guard, low, high }
+    if @guard.packs_like(guard) { return Number { ..self, guard }.refusal(site) }
   }
 
   // The record may stop before it gets to this number's rules, so any of these could be right.
-  if readings.all(reading => reading.refusal(site) is not none) { @refusal(site) } else { none }
+  if @readings().all(reading => reading.refusal(site) is not none) { @refusal(site) } else { none }
 }
 
 // Whether the record has no complaint about a value in one field, with the others at their floors.

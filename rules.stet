@@ -186,9 +186,7 @@ fn measured<R: Reading>(limited: [Number], site: Site) -> List<Number> fails Unr
 
 // Finds where the record stops allowing a float, on the side of one limit.
 fn Number.measure<R: Reading>(self, floors: Floors, limit: Limit, outward: F64) -> Limit {
-  if @stops_at<R>(floors, limit, outward) { return limit }
-  guess = @guess<R>(floors, limit, outward)
-  if @stops_at<R>(floors, guess, outward) { return guess }
+  if @limit_near<R>(floors, limit, outward) is some(real) { return real }
 
   var inside = @first_inside(floors.get(@position) else no_floor, F64.infinity())
   if allows<R>(floors, self, outward) { return Limit { value: outward } }
@@ -202,6 +200,13 @@ fn Number.measure<R: Reading>(self, floors: Floors, limit: Limit, outward: F64) 
 
   value = if limit.is_open { outside } else { inside }
   Limit { value: if @kind is :f32 { F64(F32(value)) } else { value }, is_open: limit.is_open }
+}
+
+// The record's real limit, if it's found at or near the text.
+fn Number.limit_near<R: Reading>(self, floors: Floors, limit: Limit, outward: F64) -> Limit? {
+  if @stops_at<R>(floors, limit, outward) { return limit }
+  guess = @guess<R>(floors, limit, outward)
+  if @stops_at<R>(floors, guess, outward) { guess } else { none }
 }
 
 // Whether the record allows the last value that a limit does, and rejects the next.

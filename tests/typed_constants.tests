@@ -155,6 +155,12 @@ test "a constant's text isn't blamed when another field has no value" {
   expect outcome<Written>("pa", 0.0) == "pa: no packing meets its tolerance of 0"
 }
 
+data TriedSum { pa: F64, flow: F64 } where low_sum <= pa, 3 <= flow <= 2
+
+test "nor is the text of a sum, which is further off" {
+  expect outcome<TriedSum>("pa", 0.0) == "flow: no 16-bit number lies between its limits"
+}
+
 // As an F32, this is 0.5.
 const over_half: F32 = 0.50000001
 

@@ -35,7 +35,7 @@ Safe rounding rejects a few good readings at the edges. Above, a pressure of exa
 
 The tables need a controller that compares subnormal numbers exactly. `flow > 0` is packed with the least subnormal as its lower limit, so a controller that treats them as 0 would accept 0.
 
-A check takes about 10 ns for a few guards, and 1.5 ns a guard for a large table, or 4 ns if it has scales (bench/main.stet). Finding 1,000 scales takes a few milliseconds. The time that `guards_of` or `Packing.of_record` takes grows with the square of the number of limited floats. It's about 12 ms for 1,000 of them, or 30 ms if their limits are constants of the other float type, or 0.1 s if those are F32 sums. A `const` can take about 1,800, 1,000 or 600 of those. For more, call it at run time, or once for each inner record.
+A check takes about 10 ns for a few guards, and 1.5 ns a guard for a large table, or 4 ns if it has scales (bench/main.stet). Finding 1,000 scales takes a few milliseconds. The time that `guards_of` or `Packing.of_record` takes grows with the square of the number of limited floats. It's about 12 ms for 1,000 of them, or 30 ms if their limits are constants of the other float type, or 0.1 s if those are F32 sums. A `const` can take about 1,800, 1,000 or 600 such floats, respectively. For more, call it at run time, or once for each inner record.
 
 ## Tolerances and the report
 A tolerance says how far a field's limits may move, in its own units. It's given by the field's full name, such as `tank.ph`.
@@ -150,13 +150,13 @@ Each call of `guards_of` or `Packing.of_record` tries the record's own guards on
 
 ## What's only tested
 - Collecting the guards from a record, giving each its own tolerance, and refusing the rules that aren't limits. The guards of each integer type, and of a Decimal with two places, are compared with the type itself on 132,001 values, which cover every 8-bit and 16-bit integer. So is each comparison in a generic record, on the values near 0.
-- That a float's guard accepts just the values that its field can hold. Limits that are constants of the other float type, or F32 sums, are compared with the type itself on both sides of each.
+- That a float's guard agrees with its record on every value of the field's type. Limits that are constants of the other float type, or F32 sums, are compared with the type itself on both sides of each.
 - That a guard with such a constant, whose range vanishes with no scale, is packed or refused as if the constant's value were written out. Drawn limits are tried on a stand-in for a record.
 - That a record's table accepts some value of each field, and that a Decimal is refused as vanishing only if none of its values would pass. Generated narrow ranges, of integers and of Decimals with 0 to 11 places, are compared with trying each of their values.
 - That a guard is refused for its tolerance only if no packing would meet it, and that a value of its field's type passes on a scale. For drawn guards of each kind of number, the search is compared with trying all 65,536 zeros of a unit, at the least tolerance that any meets and just below it.
 - That a guard gets no scale if it can do without, which refusal comes first when there are tolerances, and the rule on a Decimal's 15 digits.
 - That a value on a scale is rounded only once, by comparing it with the exact value in decimal digits, and which words stand for which scale.
-- When site limits are refused, and which refusal comes first. Generated limits on an F64, an F32, an integer and a Decimal are compared with trying the field's values, which also tests that one of them passes, and that the other fields get the same words and report lines. So are limits that leave no value, which mustn't be blamed on a tolerance. An F32's are also tried at every eighth of a step around the record's own.
+- When site limits are refused, and which refusal comes first. Generated limits on an F64, an F32, an integer and a Decimal are compared with trying the field's values, which also tests that one of them passes, and that the other fields get the same words and report lines. They also test that no tolerance is blamed for limits that leave no value. An F32's limits are tried at every eighth of a step around the record's own.
 - The report's packed limits and losses.
 - That the rounding follows IEEE 754's definition, in every gap between two 16-bit values.
 - The wording of messages.

@@ -20,8 +20,8 @@ internal type Floors = Deque<Limit>
 
 // `is_limited` says whether any rule has been applied to it, and `may_name_constant` whether one
 // has a limit that isn't written out in it. `ends` has the least and the greatest value of its
-// type, if they aren't in its guard already. `position` counts the
-// record's earlier numbers, whether or not they're limited.
+// type, if they aren't in its guard already. `position` counts the record's earlier numbers,
+// whether or not they're limited.
 internal type Number {
   guard: Guard,
   kind: Kind,

@@ -1,5 +1,3 @@
-import arrays
-
 // A record's rules are fixed by the build, so `Drawn` stands in for one whose constants a test
 // chooses. Each record is compared with one that has its constants' values written out.
 type Drawn {}
@@ -67,7 +65,7 @@ table anchor(place: Place) -> F32 {
 }
 
 // Returns the limit as it's reported, as it's tested, and as it would be written out.
-fn DrawnEnd.limits(self, from: F32, is_f32: Bool, inward: F32) -> [Limit; 3] {
+fn DrawnEnd.limits(self, from: F32, is_f32: Bool, inward: F32) -> List<Limit> {
   value = F64(from) + (F64(from.nextafter(F32.infinity())) - F64(from)) * F64(@quarters) / 4.0
   nearest = F32(value)
   values = if not @is_constant {
@@ -80,7 +78,7 @@ fn DrawnEnd.limits(self, from: F32, is_f32: Bool, inward: F32) -> [Limit; 3] {
     [value, F64(nearest), F64(nearest)]
   }
 
-  arrays.map(values, x => Limit { value: x, is_open: @is_open })
+  values.map(x => Limit { value: x, is_open: @is_open })
 }
 
 fn DrawnField.field(self, field: Str, is_written_out: Bool) -> Field {
@@ -88,7 +86,7 @@ fn DrawnField.field(self, field: Str, is_written_out: Bool) -> Field {
   end = if @is_wide { start + start.abs() / 10_000.0 } else { start }
   lows = @low.limits(start, @is_f32, inward: F32.infinity())
   highs = @high.limits(end, @is_f32, inward: -F32.infinity())
-  guards = arrays.map([0, 1, 2], i => Guard { field, low: lows[i], high: highs[i] })
+  guards = List.filled_by(3, i => Guard { field, low: lows[i], high: highs[i] })
   kind: Kind = if @is_f32 { :f32 } else { :f64 }
   if is_written_out {
     Field { kind, text: guards[2], real: guards[2] }

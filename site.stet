@@ -106,8 +106,7 @@ fn Number.at_site(self, site: Site) -> Number fails Refusal {
     fail Refusal { field, reason: :no_integer_fits }
   }
 
-  // No tolerance could help a guard that the site leaves no value, so it's refused as if it had
-  // none.
+  // If the site leaves no value, no tolerance could help, so this fails as it would without one.
   tuned = Number { ..self, guard }
   if written != Guard { field } and not tuned.has_a_value() {
     _ = Number { ..tuned, tolerance: none }.packed()
@@ -136,8 +135,7 @@ fn Guard.on_integers(self) -> Guard {
   @within(Guard { field: @field, low, high })
 }
 
-// Makes each excluded limit exclude the F32 nearest to it too, which is how a reading would give
-// it.
+// Makes each excluded limit also exclude its nearest F32, which is what a reading of it would be.
 fn Guard.excluding_nearest_f32s(self) -> Guard {
   var guard = self
   if @low.is_open {

@@ -1,7 +1,8 @@
 // Compares the limits that are collected from integer and Decimal fields with the types themselves.
 // `guards_of` only confirms a float's limits as it runs, so these tests are what checks the rest.
 import half { F16 }
-import steplimits { Guard, Limit, Reading, Refusal, Table, Unreadable, guards_of }
+import steplimits { Limit, Reading, Refusal, Table, Unreadable, guards_of }
+import ./helpers { Finest, Hundredths }
 
 // This is past the largest 16-bit number, and past both ends of each 16-bit integer.
 const reach = 66_000
@@ -122,7 +123,6 @@ test "however an integer's limits are spelled" {
   expect_agreement<Exactly>(n => Exactly.of(n) is not none)
 }
 
-type Hundredths = Decimal(2)
 type Open = Hundredths where -2.5 < it < 8.25
 type Closed = Hundredths where -2.5 <= it <= 8.25
 type WholeEnds = Hundredths where -3 < it < 600
@@ -197,7 +197,6 @@ test "a range between two neighboring Decimals is refused, and isn't called misr
 }
 
 type Ones = Decimal(0)
-type Finest = Decimal(11)
 
 // Each of these has no values, though some hold a 16-bit number.
 type NoWhole = Int where 2 < it < 3

@@ -1,8 +1,6 @@
 // Decimal fields whose ranges are so narrow that rounding may leave none of their values.
 import steplimits { Guard, Limit, Reading, Refusal, Table, guards_of }
-
-type Tenths = Decimal(1)
-type Hundredths = Decimal(2)
+import ./helpers { Hundredths, Tenths }
 
 fn table_of<R: Reading>() -> Table { Table.of(guards_of<R>()) }
 

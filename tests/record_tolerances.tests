@@ -1,14 +1,6 @@
 // Tolerances on a record's fields, whose types decide which values can pass.
 import steplimits { Packing, Reading, Refusal, Table, Unreadable }
-
-fn within<R: Reading>(field: Text, tolerance: F64) -> Table {
-  Table.unpack(Packing.of_record<R>(Map.of_pairs([(field, tolerance)])).table.pack())
-}
-
-fn refusal_of<R: Reading>(field: Text, tolerance: F64) -> Text? {
-  _ = within<R>(field, tolerance) catch e { return "{e}" }
-  none
-}
+import ./helpers { Finest, Hundredths, Tenths, refusal_of, table_within }
 
 fn is_scaled(table: Table) -> Bool { table.ranges[0].scale() is not none }
 
@@ -16,42 +8,40 @@ data Grid { hz: F64 } where 49.95 <= hz <= 50.05
 data Air { pa: F64 } where 90000 <= pa <= 110000
 data Cooling { coolant: F64 } where coolant < 81.5
 
-const built = within<Grid>("hz", 0.0).pack()
+const built = table_within<Grid>("hz", 0.0).pack()
 
 test "a float field gets a scale if it needs one, in the build or at run time" {
-  expect within<Grid>("hz", 0.02).pack() == [0x523f, 0x5241]
-  expect built.size == 4 and built == within<Grid>("hz", 0.0).pack()
+  expect table_within<Grid>("hz", 0.02).pack() == [0x523f, 0x5241]
+  expect built.size == 4 and built == table_within<Grid>("hz", 0.0).pack()
   expect Table.unpack(built).accepts([49.95]) and Table.unpack(built).accepts([50.05])
 
-  air = within<Air>("pa", 0.0)
+  air = table_within<Air>("pa", 0.0)
   expect air.accepts([90_000.0]) and air.accepts([110_000.0]) and not air.accepts([110_000.001])
 
-  expect within<Cooling>("coolant", 0.0625).pack() == [0xfc00, 0x5517]
-  expect within<Cooling>("coolant", 0.001).accepts([81.499])
-  expect within<Cooling>("coolant", 0.0) fails Refusal { field: "coolant", .. }
+  expect table_within<Cooling>("coolant", 0.0625).pack() == [0xfc00, 0x5517]
+  expect table_within<Cooling>("coolant", 0.001).accepts([81.499])
+  expect table_within<Cooling>("coolant", 0.0) fails Refusal { field: "coolant", .. }
 }
-
-type Tenths = Decimal(1)
 
 data Tank { ph: Tenths, level: F64 } where 7.3 <= ph <= 7.4
 data Plant { tank: Tank }
 
 test "a Decimal gets a scale if none of its values would pass without one" {
   expect Packing.of_record<Plant>() fails Refusal { field: "tank.ph", reason: :no_decimal_survives }
-  loose = within<Plant>("tank.ph", each(0.01, F64.infinity()))
+  loose = table_within<Plant>("tank.ph", each(0.01, F64.infinity()))
   expect is_scaled(loose) and (loose.accepts([7.3]) or loose.accepts([7.4]))
-  exact = within<Plant>("tank.ph", 0.0)
+  exact = table_within<Plant>("tank.ph", 0.0)
   expect exact.accepts([7.3]) and exact.accepts([7.4])
 }
 
 data Reversed { flow: F64 } where 3 <= flow <= 2
 
 test "a tolerance needs a guard's full name and a good value, and that's refused first" {
-  expect within<Plant>("ph", 0.01) fails Refusal { field: "ph", reason: :no_such_guard }
-  expect within<Plant>("tank", 0.01) fails Refusal { field: "tank", reason: :no_such_guard }
-  expect within<Plant>("tank.level", 0.01) fails Refusal { field: "tank.level", .. }
-  expect within<Reversed>("ph", 0.01) fails Refusal { field: "ph", reason: :no_such_guard }
-  expect within<Plant>("tank.ph", each(-0.1, F64.nan())) fails Refusal {
+  expect table_within<Plant>("ph", 0.01) fails Refusal { field: "ph", reason: :no_such_guard }
+  expect table_within<Plant>("tank", 0.01) fails Refusal { field: "tank", reason: :no_such_guard }
+  expect table_within<Plant>("tank.level", 0.01) fails Refusal { field: "tank.level", .. }
+  expect table_within<Reversed>("ph", 0.01) fails Refusal { field: "ph", reason: :no_such_guard }
+  expect table_within<Plant>("tank.ph", each(-0.1, F64.nan())) fails Refusal {
     field: "tank.ph",
     reason: :bad_tolerance(_),
   }
@@ -60,17 +50,22 @@ test "a tolerance needs a guard's full name and a good value, and that's refused
 data NoValue { ph: Tenths } where 7.3 < ph < 7.4
 
 test "the first refused field is named, even if no record can be built" {
-  expect within<(Air, Reversed)>("0.pa", 0.0) fails Refusal { field: "1.flow", .. }
-  expect within<(Plant, NoValue)>("0.tank.ph", 0.0) fails Refusal { field: "1.ph", .. }
-  expect within<(Cooling, Reversed)>("0.coolant", 0.0) fails Refusal { field: "0.coolant", .. }
-  expect within<(Plant, Cooling)>("1.coolant", 0.0) fails Refusal { field: "0.tank.ph", .. }
-  expect refusal_of<NoValue>("ph", 0.5) == "ph: no packing meets its tolerance of 0.5"
+  expect table_within<(Air, Reversed)>("0.pa", 0.0) fails Refusal { field: "1.flow", .. }
+  expect table_within<(Plant, NoValue)>("0.tank.ph", 0.0) fails Refusal { field: "1.ph", .. }
+  expect table_within<(Cooling, Reversed)>("0.coolant", 0.0) fails Refusal {
+    field: "0.coolant",
+    ..,
+  }
+
+  expect table_within<(Plant, Cooling)>("1.coolant", 0.0) fails Refusal { field: "0.tank.ph", .. }
+  expect refusal_of(() => table_within<NoValue>("ph", 0.5))
+    == "ph: no packing meets its tolerance of 0.5"
 }
 
 data Counter { count: u16 } where count >= 100
 
 test "the end of a narrow integer's type is held too" {
-  table = within<Counter>("count", 0.0)
+  table = table_within<Counter>("count", 0.0)
   expect table.accepts([100.0]) and table.accepts([65_535.0])
   expect not table.accepts([99.0]) and not table.accepts([65_536.0])
 }
@@ -82,9 +77,13 @@ data NearBottom { n: i32 } where n <= -2_147_483_640
 data NearerBottom { n: i32 } where n <= -2_147_483_645
 
 test "a value that passes has to be one that a wide integer can hold" {
-  expect refusal_of<NearTop>("n", 1e9) == "n: no packing meets its tolerance of 1000000000"
-  expect within<NearBottom>("n", 1e9).accepts([-2_147_483_648.0])
-  expect within<NearerBottom>("n", 1e9) fails Refusal { field: "n", reason: :tolerance_not_met(_) }
+  expect refusal_of(() => table_within<NearTop>("n", 1e9))
+    == "n: no packing meets its tolerance of 1000000000"
+  expect table_within<NearBottom>("n", 1e9).accepts([-2_147_483_648.0])
+  expect table_within<NearerBottom>("n", 1e9) fails Refusal {
+    field: "n",
+    reason: :tolerance_not_met(_),
+  }
 }
 
 // No scale has 1,000,000,000,001, or any F32 in the second range.
@@ -93,13 +92,14 @@ data Sliver { x: F32 } where 2.1 < x < 2.1000001
 data OneNarrow { x: F32 } where 2.1 < x < 2.1000004
 
 test "a value that passes has to be an integer or an F32, if the field is" {
-  expect within<OneWhole>("n", 1e9) fails Refusal { field: "n", reason: :tolerance_not_met(_) }
-  expect within<Sliver>("x", 1.0) fails Refusal { field: "x", reason: :tolerance_not_met(_) }
-  expect within<OneNarrow>("x", 1.0).accepts([F32(2.1).nextafter(3.0)])
-}
+  expect table_within<OneWhole>("n", 1e9) fails Refusal {
+    field: "n",
+    reason: :tolerance_not_met(_),
+  }
 
-type Hundredths = Decimal(2)
-type Finest = Decimal(11)
+  expect table_within<Sliver>("x", 1.0) fails Refusal { field: "x", reason: :tolerance_not_met(_) }
+  expect table_within<OneNarrow>("x", 1.0).accepts([F32(2.1).nextafter(3.0)])
+}
 
 data Coarse { pa: Hundredths } where 90000 <= pa <= 110000
 data Fine { pa: Finest } where 90000 <= pa <= 110000
@@ -107,12 +107,12 @@ data Longest { pa: Finest } where pa <= 9_999.99999999999
 data TooLong { pa: Finest } where -10_000 <= pa <= 0.1
 
 test "a Decimal gets no scale if a limit has more than 15 digits" {
-  expect is_scaled(within<Coarse>("pa", 1.0))
-  expect refusal_of<Fine>("pa", 1.0)
+  expect is_scaled(table_within<Coarse>("pa", 1.0))
+  expect refusal_of(() => table_within<Fine>("pa", 1.0))
     == "pa: no packing meets its tolerance of 1, since a Decimal gets no scale if a limit has over 15 digits"
-  expect is_scaled(within<Longest>("pa", 0.001))
-  expect within<TooLong>("pa", 0.0) fails Refusal { field: "pa", reason: :too_many_digits(_) }
-  expect not is_scaled(within<TooLong>("pa", 0.001))
+  expect is_scaled(table_within<Longest>("pa", 0.001))
+  expect table_within<TooLong>("pa", 0.0) fails Refusal { field: "pa", reason: :too_many_digits(_) }
+  expect not is_scaled(table_within<TooLong>("pa", 0.001))
 }
 
 // The compiler reports each of these as its text, which is less than a 16-bit step from its value.
@@ -140,11 +140,11 @@ test "a constant whose text is a little off is taken at its real value" {
 
 // By their text, these would be packed exactly, as 0.1 and 0.7.
 test "a scale lets nothing past a constant's real value, or loses too much of it" {
-  table = within<Closed>("", 2e-5)
+  table = table_within<Closed>("", 2e-5)
   expect is_scaled(table) and not table.accepts([0.1]) and not table.accepts([0.7])
   expect table.accepts([F64(tenth) + 2e-5]) and table.accepts([F64(seven_tenths) - 2e-5])
-  expect within<Closed>("", 0.0) fails Refusal { reason: :tolerance_not_met(_), .. }
-  expect not is_scaled(within<Closed>("", 0.001))
+  expect table_within<Closed>("", 0.0) fails Refusal { reason: :tolerance_not_met(_), .. }
+  expect not is_scaled(table_within<Closed>("", 0.001))
 }
 
 const narrow_over: F32 = 0.50000001
@@ -152,5 +152,5 @@ const narrow_over: F32 = 0.50000001
 data Misleading { b: F64 } where b < narrow_over
 
 test "a constant that would change a table with no scale is still refused" {
-  expect within<Misleading>("b", 0.001) fails Unreadable { field: "b", reason: :misread }
+  expect table_within<Misleading>("b", 0.001) fails Unreadable { field: "b", reason: :misread }
 }

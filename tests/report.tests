@@ -1,5 +1,6 @@
 // The report on a table that's made with no tolerances.
 import steplimits { Guard, Limit, Packing, Refusal, Table, Unreadable, guards_of }
+import ./helpers { Tenths }
 
 data Plant { hz: F64, pa: F64, coolant: F64, pulses: u32 }
   where 49.95 <= hz <= 50.05, 20000 <= pa <= 110000, coolant < 81.5, pulses < 10
@@ -41,8 +42,6 @@ fn expect_same_outcome(guards: [Guard]) {
   reported = ("{Packing.by_hand(guards).table.pack()}") catch refusal { "{refusal}" }
   expect reported == plain
 }
-
-type Tenths = Decimal(1)
 
 data Blood { ph: Tenths } where 7.3 <= ph <= 7.4
 data Air { pa: F64 } where 90000 <= pa <= 110000

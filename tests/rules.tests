@@ -3,6 +3,7 @@ import steplimits {
   Guard, Limit, Packing, Reading, Refusal, Table, Unreadable, UnreadableReason, guards_of,
 }
 import ./claimed { Claimed }
+import ./helpers { Tenths }
 import ./lent { Lent, Withheld }
 
 // Each guard's field, with its limits once they're rounded.
@@ -333,7 +334,6 @@ data Vast { n: Int } where n > -1_000_000_000_000_000_000
 
 test "a whole limit that no F64 holds exactly" { expect rounded<Vast>() == ["n -65504 Infinity"] }
 
-type Tenths = Decimal(1)
 type Ph = Decimal(2) where 6.5 < it < 8.25
 type Fine = Decimal(11)
 type TooFine = Decimal(12)

@@ -1,5 +1,6 @@
 // Generated site limits, compared with trying the field's values and with guards written by hand.
 import steplimits { Guard, Limit, Packing, Reading, Refusal, RefusalReason, Tolerances }
+import ./helpers { Finest, Tenths, within }
 
 // Limits are in twentieths, so they fall on, between and beyond the values of each type.
 type Twentieths = Int where -110 <= it <= 110
@@ -24,13 +25,11 @@ fn site_between(low: End?, high: End?) -> Guard {
 fn tolerances_for(slack: Slack) -> Tolerances {
   match slack {
     :untold => Map()
-    :zero => Map.of_pairs([("1.x", 0.0)])
-    :small => Map.of_pairs([("1.x", 0.001)])
-    :any_loss => Map.of_pairs([("1.x", F64.infinity())])
+    :zero => within("1.x", 0.0)
+    :small => within("1.x", 0.001)
+    :any_loss => within("1.x", F64.infinity())
   }
 }
-
-type Tenths = Decimal(1)
 
 data Before { hz: F64 } where 49.95 <= hz <= 50.05
 data After { n: u8 } where n < 10
@@ -172,9 +171,7 @@ fn expect_blame_beyond<N: Number + Reading>(size: F64, most: F64, is_signed: Boo
   if is_signed { expect_blame<Negative<N>>(below, :any_loss, size <= most) }
 }
 
-type Finest = Decimal(11)
-
-test "nor is it blamed for limits beyond the field's type" {
+test "a tolerance isn't blamed for a site's limits beyond the field's type" {
   size = each(1e2, 1e5, 1e8, 1e10, 1e18, 1e19, 1e20, 1e38, 1e39, 1e308, F64.infinity())
   expect_blame_beyond<F64>(size, F64.max_value())
   expect_blame_beyond<F32>(size, 3.4e38)
@@ -188,9 +185,9 @@ test "nor is it blamed for limits beyond the field's type" {
   expect_blame_beyond<Finest>(size, 9.2e7)
 }
 
-type Hundredths = Int where 1 <= it <= 9_000_000_000
+type HundredthCount = Int where 1 <= it <= 9_000_000_000
 
-test "a Decimal that's finer than an F64 has a value at any limit" (at: Hundredths) {
+test "a Decimal that's finer than an F64 has a value at any limit" (at: HundredthCount) {
   // The smaller ones have about as many units as an F64 can count.
   limit = Limit { value: F64(each(at, 1 + at % 10_000_000, 5_714_540_539)) / 100.0 }
   expect_blame<Positive<Finest>>(Guard { field: "1.x", low: limit, high: limit }, :zero, true)

@@ -1,46 +1,33 @@
 // A site's limits on an F32 field, where they seldom fall on one of its values.
 import steplimits { Guard, Limit, Packing, Reading, Refusal, guards_of }
-
-fn closed(value: F64) -> Limit { Limit { value } }
-fn open(value: F64) -> Limit { Limit { value, is_open: true } }
-
-// Packs a record whose only field is named x.
-fn packed<R: Reading>(
-  low: Limit = Limit { value: -F64.infinity() },
-  high: Limit = Limit { value: F64.infinity() },
-  tolerance: F64? = none,
-) -> Packing {
-  var tolerances = Map<Text, F64>()
-  if tolerance is some(most) { tolerances["x"] = most }
-  Packing.of_record<R>(tolerances, [Guard { field: "x", low, high }])
-}
+import ./helpers { closed, open, packed_at_site, within }
 
 data Grid { x: F32 } where 49.5 <= x <= 50.5
 data EditedGrid { x: F32 } where 49.5 <= x < 50.05
 
 test "a reading of a limit that the site excludes is rejected, as it is by the same rule" {
-  packing = packed<Grid>(high: open(50.05), tolerance: 0.000001)
+  packing = packed_at_site<Grid>(high: open(50.05), tolerance: 0.000001)
   expect not packing.table.accepts([F32(50.05)]) and packing.table.accepts([50.04])
   expect "{packing.report[0].guard}" == "49.5 <= x < 50.04999923706055"
   expect packing.table.pack() == [0x7f07, 0x138d, 0xd2e0, 0x8501]
-  expect packing.report == Packing.of_record<EditedGrid>(Map.of_pairs([("x", 0.000001)])).report
+  expect packing.report == Packing.of_record<EditedGrid>(within("x", 0.000001)).report
 }
 
 data Level { x: F32 } where 3 <= x <= 4
 
 test "an excluded limit also excludes the F32 nearest to it, if that's stricter" {
-  table = packed<Level>(high: open(3.5000001)).table
+  table = packed_at_site<Level>(high: open(3.5000001)).table
   expect table.pack() == [0x4200, 0x42ff] and not table.accepts([3.5])
-  expect "{packed<Level>(open(3.7)).report[0].guard}" == "3.700000047683716 < x <= 4"
+  expect "{packed_at_site<Level>(open(3.7)).report[0].guard}" == "3.700000047683716 < x <= 4"
 
-  below = packed<Level>(high: open(3.7))
+  below = packed_at_site<Level>(high: open(3.7))
   expect "{below.report[0].guard}" == "3 <= x < 3.7" and below.table.pack() == [0x4200, 0x4366]
 }
 
 test "an included limit stays as it's given, even if that rejects the F32 nearest to it" {
-  packing = packed<Level>(high: closed(3.7))
+  packing = packed_at_site<Level>(high: closed(3.7))
   expect "{packing.report[0].guard}" == "3 <= x <= 3.7" and packing.table.pack() == [0x4200, 0x4366]
-  expect not packed<Level>(high: closed(3.7), tolerance: 0.0).table.accepts([F32(3.7)])
+  expect not packed_at_site<Level>(high: closed(3.7), tolerance: 0.0).table.accepts([F32(3.7)])
 }
 
 // A limit is drawn in eighths of a step from some F32, so it's on one, near one or halfway.
@@ -75,7 +62,7 @@ test "a guard passes just the F32s that the site's limit does" (eighths: Eighths
   (anchor, is_upper) = (each(anchors), each(false, true))
   limit = Limit { value: near(anchor, eighths), is_open }
   site = one_sided(limit, is_upper)
-  packing = packed<Roomy>(site.low, site.high, tolerance: 32.0)
+  packing = packed_at_site<Roomy>(site.low, site.high, tolerance: 32.0)
   for x in f32s_around(anchor) {
     expect packing.report[0].guard.accepts(x) == passes(limit, is_upper, x)
     if packing.table.accepts([x]) { expect passes(limit, is_upper, x) }
@@ -87,10 +74,13 @@ const top: F64 = 3.7
 data Pump { x: F32 } where 2 <= x <= top
 
 test "a site may repeat a limit that's an F64 constant" {
-  packing = packed<Pump>(closed(2.5), closed(top))
+  packing = packed_at_site<Pump>(closed(2.5), closed(top))
   expect packing.table.pack() == [0x4100, 0x4366]
   expect "{packing.report[0].guard}" == "2.5 <= x <= 3.6999998092651367"
-  expect packed<Pump>(high: closed(3.7000001)) fails Refusal { reason: :looser_than_record(_), .. }
+  expect packed_at_site<Pump>(high: closed(3.7000001)) fails Refusal {
+    reason: :looser_than_record(_),
+    ..,
+  }
 }
 
 // The nearest F32 is above 3.7, and below 3.8.
@@ -114,11 +104,15 @@ fn expect_looser_only_if_it_passes_more<R: Reading>(
   limit = Limit { value: near(anchor, eighths), is_open }
   site = one_sided(limit, is_upper)
   if f32s_around(anchor).any(x => passes(limit, is_upper, x) and not own.accepts(x)) {
-    expect packed<R>(site.low, site.high) fails Refusal { reason: :looser_than_record(_), .. }
+    expect packed_at_site<R>(site.low, site.high) fails Refusal {
+      reason: :looser_than_record(_),
+      ..,
+    }
+
     return
   }
 
-  guard = packed<R>(site.low, site.high).report[0].guard
+  guard = packed_at_site<R>(site.low, site.high).report[0].guard
   for x in f32s_around(anchor) { expect guard.accepts(x) == passes(limit, is_upper, x) }
   for x in [limit.value, F64(anchor)] {
     if guard.accepts(x) { expect own.accepts(x) and site.accepts(x) }
@@ -141,6 +135,6 @@ data Finite { x: F32 } where -largest <= x <= largest
 
 test "a limit beyond every finite F32 passes no more than the largest does" {
   beyond = each(closed(1e300), open(1e300), open(F64.infinity()))
-  expect packed<Finite>(Limit { ..beyond, value: -beyond.value }, beyond).report
+  expect packed_at_site<Finite>(Limit { ..beyond, value: -beyond.value }, beyond).report
     == Packing.of_record<Finite>().report
 }

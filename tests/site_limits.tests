@@ -1,32 +1,13 @@
 // A site's own limits on a record's F64 fields.
-import steplimits { Guard, Limit, Packing, Reading, Refusal, Tolerances, Unreadable }
-
-const infinity = F64.infinity()
-
-fn between(field: Str, low: F64, high: F64) -> Guard {
-  Guard { field, low: Limit { value: low }, high: Limit { value: high } }
-}
-
-fn at_least(field: Str, value: F64) -> Guard { Guard { field, low: Limit { value } } }
-fn at_most(field: Str, value: F64) -> Guard { Guard { field, high: Limit { value } } }
-
-fn within(field: Text, tolerance: F64) -> Tolerances { Map.of_pairs([(field, tolerance)]) }
-
-fn words<R: Reading>(site_limits: [Guard], tolerances: Tolerances = Map()) -> List<u16> {
-  Packing.of_record<R>(tolerances, site_limits).table.pack()
-}
-
-fn refusal_of<R: Reading>(site_limits: [Guard], tolerances: Tolerances = Map()) -> Text? {
-  _ = words<R>(site_limits, tolerances) catch e { return "{e}" }
-  none
-}
+import steplimits { Guard, Limit, Packing, Refusal, Unreadable }
+import ./helpers { Tenths, at_least, at_most, between, infinity, refusal_of, within, words_at_site }
 
 data Pump { coolant: F64, pressure: F64, hours: F64 } where coolant < 81.5, 2.1 <= pressure <= 3.8
 
 const lower_pressure = at_most("pressure", 3.5)
 
 test "a site's limit takes the place of the record's, and the other side stays" {
-  expect words<Pump>([]) == [0xfc00, 0x5517, 0x4034, 0x4399]
+  expect words_at_site<Pump>([]) == [0xfc00, 0x5517, 0x4034, 0x4399]
   packing = Packing.of_record<Pump>(site_limits: [lower_pressure])
   expect packing.table.pack() == [0xfc00, 0x5517, 0x4034, 0x4300]
   expect "{packing.report[1].guard}" == "2.1 <= pressure <= 3.5"
@@ -35,7 +16,7 @@ test "a site's limit takes the place of the record's, and the other side stays" 
   expect packing.table.check([64.0, 3.6]) == :outside(1)
 }
 
-const built = words<Pump>([lower_pressure])
+const built = words_at_site<Pump>([lower_pressure])
 
 test "constant site limits can be packed by the build" {
   expect built == [0xfc00, 0x5517, 0x4034, 0x4300]
@@ -44,7 +25,7 @@ test "constant site limits can be packed by the build" {
 test "the order of site limits makes no difference to the table" {
   pressure = at_least("pressure", 2.5)
   coolant = Guard { ..at_least("coolant", 5.0), high: Limit { value: 75.0, is_open: true } }
-  expect words<Pump>(each([pressure, coolant], [coolant, pressure]))
+  expect words_at_site<Pump>(each([pressure, coolant], [coolant, pressure]))
     == [0x4500, 0x54af, 0x4100, 0x4399]
 }
 
@@ -52,7 +33,7 @@ data Grid { hz: F64 } where 49.5 <= hz <= 50.5
 
 test "a site's limits get a scale if their tolerance needs one" {
   hz = between("hz", 49.95, 50.05)
-  expect words<Grid>([hz]) == [0x523f, 0x5241]
+  expect words_at_site<Grid>([hz]) == [0x523f, 0x5241]
   table = Packing.of_record<Grid>(within("hz", 0.0), [hz]).table
   expect table.ranges[0].scale() is not none and table.accepts([49.95]) and table.accepts([50.05])
   expect not table.accepts([each(49.95.nextafter(0.0), 50.05.nextafter(infinity))])
@@ -62,49 +43,54 @@ data Air { pa: F64 } where 20000 <= pa <= 110000
 
 test "a site's limits get no scale if only the record's needed one" {
   expect Packing.of_record<Air>(within("pa", 1.0)).report[0].scale is not none
-  expect words<Air>([at_most("pa", 60_000.0)], within("pa", 1.0)) == [0x74e2, 0x7b53]
+  expect words_at_site<Air>([at_most("pa", 60_000.0)], within("pa", 1.0)) == [0x74e2, 0x7b53]
 }
 
 test "a site's limits can meet a tolerance that the record's can't" {
   exact = within("coolant", 0.0)
-  expect words<Pump>([], exact) fails Refusal { field: "coolant", reason: :tolerance_not_met(_) }
-  expect words<Pump>([at_most("coolant", 75.0)], exact) == [0xfc00, 0x54b0, 0x4034, 0x4399]
+  expect words_at_site<Pump>([], exact) fails Refusal {
+    field: "coolant",
+    reason: :tolerance_not_met(_),
+  }
+
+  expect words_at_site<Pump>([at_most("coolant", 75.0)], exact) == [0xfc00, 0x54b0, 0x4034, 0x4399]
 }
 
 test "limits that cross are refused as they are with no tolerance" {
-  expect refusal_of<Pump>([at_least("pressure", 4.0)], within("pressure", 1.0))
+  expect refusal_of(() => words_at_site<Pump>([at_least("pressure", 4.0)], within("pressure", 1.0)))
     == "pressure: no 16-bit number lies between its limits"
 }
 
-type Tenths = Decimal(1)
-
 data Tank { ph: Tenths } where 7 <= ph <= 8
 
-test "so are limits that hold none of a Decimal's values" {
-  expect refusal_of<Tank>([between("ph", 7.31, 7.39)], within("ph", 1.0))
+test "a site's limits that hold none of a Decimal's values are refused as with no tolerance" {
+  expect refusal_of(() => words_at_site<Tank>([between("ph", 7.31, 7.39)], within("ph", 1.0)))
     == "ph: no value of its Decimal type lies between its limits"
 }
 
 test "limits that hold a value are still packed or refused by their tolerance" {
-  expect words<Pump>([between("pressure", 3.001, 3.0015)], within("pressure", 1.0)).size == 6
+  expect words_at_site<Pump>([between("pressure", 3.001, 3.0015)], within("pressure", 1.0)).size
+    == 6
   below = Guard { field: "pressure", high: Limit { value: 3.5, is_open: true } }
-  expect refusal_of<Pump>([below], within("pressure", 0.0))
+  expect refusal_of(() => words_at_site<Pump>([below], within("pressure", 0.0)))
     == "pressure: no packing meets its tolerance of 0"
 }
 
 data Station { pump: Pump }
 
 test "site limits need a guard's full name" {
-  expect words<Station>([at_most("pump.pressure", 3.5)]) == [0xfc00, 0x5517, 0x4034, 0x4300]
+  expect words_at_site<Station>([at_most("pump.pressure", 3.5)]) == [0xfc00, 0x5517, 0x4034, 0x4300]
   field = each("pressure", "pump.hours", "pump")
-  expect refusal_of<Station>([at_most(field, if field == "pressure" { 3.5 } else { 5000.0 })])
-    == "{field}: there are site limits for this name, but no guard"
+  expect refusal_of(() => words_at_site<Station>([
+    at_most(field, if field == "pressure" { 3.5 } else { 5000.0 }),
+  ])) == "{field}: there are site limits for this name, but no guard"
 }
 
 test "a name that's given twice is refused, after a bad tolerance" {
   twice = [lower_pressure, each(at_least("pressure", 2.5), lower_pressure)]
-  expect refusal_of<Pump>(twice) == "pressure: site limits are given twice for this name"
-  expect words<Pump>(twice, within("coolant", -1.0)) fails Refusal {
+  expect refusal_of(() => words_at_site<Pump>(twice))
+    == "pressure: site limits are given twice for this name"
+  expect words_at_site<Pump>(twice, within("coolant", -1.0)) fails Refusal {
     field: "coolant",
     reason: :bad_tolerance(_),
   }
@@ -112,19 +98,29 @@ test "a name that's given twice is refused, after a bad tolerance" {
 
 test "the first bad name is refused, ahead of any guard" {
   (nan, hours, flow) = (at_most("coolant", F64.nan()), at_most("hours", 1.0), at_most("flow", 1.0))
-  expect words<Pump>([nan, hours, flow]) fails Refusal { field: "hours", .. }
-  expect words<Pump>([flow, nan, nan]) fails Refusal { field: "flow", .. }
-  expect words<Pump>([nan, flow, nan]) fails Refusal { field: "coolant", reason: :given_twice }
-  expect words<Pump>([flow, flow]) fails Refusal { field: "flow", reason: :no_guard_for_site }
+  expect words_at_site<Pump>([nan, hours, flow]) fails Refusal { field: "hours", .. }
+  expect words_at_site<Pump>([flow, nan, nan]) fails Refusal { field: "flow", .. }
+  expect words_at_site<Pump>([nan, flow, nan]) fails Refusal {
+    field: "coolant",
+    reason: :given_twice,
+  }
+
+  expect words_at_site<Pump>([flow, flow]) fails Refusal {
+    field: "flow",
+    reason: :no_guard_for_site,
+  }
 }
 
 test "the first refused guard in the fields' order is named" {
   narrow = between("pressure", 3.001, 3.0015)
-  expect words<Pump>([narrow]) fails Refusal { field: "pressure", reason: :range_vanishes }
-  expect words<Pump>([narrow, at_most("coolant", F64.nan())]) fails Refusal { field: "coolant", .. }
+  expect words_at_site<Pump>([narrow]) fails Refusal { field: "pressure", reason: :range_vanishes }
+  expect words_at_site<Pump>([narrow, at_most("coolant", F64.nan())]) fails Refusal {
+    field: "coolant",
+    ..,
+  }
 
   unusable = at_most("pressure", each(F64.nan(), 4.0))
-  expect words<Pump>([unusable, at_least("coolant", 90.0)]) fails Refusal {
+  expect words_at_site<Pump>([unusable, at_least("coolant", 90.0)]) fails Refusal {
     field: "coolant",
     reason: :range_vanishes,
   }
@@ -132,7 +128,7 @@ test "the first refused guard in the fields' order is named" {
 
 test "a NaN is refused as such, with or without a tolerance" {
   site = each(at_most("pressure", F64.nan()), between("pressure", F64.nan(), 4.0))
-  expect refusal_of<Pump>([site], each(Map(), within("pressure", 1.0)))
+  expect refusal_of(() => words_at_site<Pump>([site], each(Map(), within("pressure", 1.0))))
     == "pressure: one of its limits isn't a number"
 }
 
@@ -144,9 +140,9 @@ test "a limit that's looser than the record's is refused" {
     between("pressure", 4.0, 5.0),
     Guard { field: "pressure", high: Limit { value: infinity, is_open: true } },
   )
-  expect refusal_of<Pump>([site], each(Map(), within("pressure", 1.0)))
+  expect refusal_of(() => words_at_site<Pump>([site], each(Map(), within("pressure", 1.0))))
     == "pressure: a site's limit can't be looser than the record's 2.1 <= pressure <= 3.8"
-  expect words<Pump>([at_most("coolant", 81.5)]) fails Refusal {
+  expect words_at_site<Pump>([at_most("coolant", 81.5)]) fails Refusal {
     field: "coolant",
     reason: :looser_than_record(_),
   }
@@ -169,27 +165,28 @@ data Undefined { flow: F64 } where flow > not_a_number
 
 test "a record's own empty range is refused for its tolerance, unless the site limits it" {
   tolerance = within("flow", 1.0)
-  expect refusal_of<Reversed>([Guard { field: "flow" }], tolerance)
+  expect refusal_of(() => words_at_site<Reversed>([Guard { field: "flow" }], tolerance))
     == "flow: no packing meets its tolerance of 1"
   site = [at_most("flow", 1.0)]
-  expect refusal_of<Reversed>(site, tolerance) == "flow: no 16-bit number lies between its limits"
-  expect refusal_of<Undefined>(site, tolerance) == "flow: one of its limits isn't a number"
+  expect refusal_of(() => words_at_site<Reversed>(site, tolerance))
+    == "flow: no 16-bit number lies between its limits"
+  expect refusal_of(() => words_at_site<Undefined>(site, tolerance))
+    == "flow: one of its limits isn't a number"
 }
 
 test "the first refused guard goes by the site's limits, even if no record can be built" {
-  expect words<(Pump, Reversed)>([at_most("0.pressure", each(F64.nan(), 4.0, 2.0))]) fails Refusal {
-    field: "0.pressure",
-    ..,
-  }
+  expect words_at_site<(Pump, Reversed)>([
+    at_most("0.pressure", each(F64.nan(), 4.0, 2.0)),
+  ]) fails Refusal { field: "0.pressure", .. }
 
   mended = [at_most("0.coolant", 75.0)]
-  expect words<(Pump, Reversed)>(mended, within("0.coolant", 0.0)) fails Refusal {
+  expect words_at_site<(Pump, Reversed)>(mended, within("0.coolant", 0.0)) fails Refusal {
     field: "1.flow",
     ..,
   }
 
-  expect words<Reversed>([at_most("flow", 4.0)]) fails Refusal { field: "flow", .. }
-  expect words<Reversed>([lower_pressure]) fails Refusal { field: "pressure", .. }
+  expect words_at_site<Reversed>([at_most("flow", 4.0)]) fails Refusal { field: "flow", .. }
+  expect words_at_site<Reversed>([lower_pressure]) fails Refusal { field: "pressure", .. }
 }
 
 // The compiler reports each of these as its text, which isn't quite its value.
@@ -200,8 +197,15 @@ data Valve { lift: F64 } where lift <= seven_tenths
 data Misleading { b: F64 } where b < narrow_over
 
 test "a site's limits are compared with those that the record really has" {
-  expect words<Valve>([at_most("lift", 0.7)]) fails Refusal { reason: :looser_than_record(_), .. }
+  expect words_at_site<Valve>([at_most("lift", 0.7)]) fails Refusal {
+    reason: :looser_than_record(_),
+    ..,
+  }
+
   line = Packing.of_record<Valve>(site_limits: [at_least("lift", 0.5)]).report[0]
   expect line.guard == between("lift", 0.5, F64(seven_tenths))
-  expect words<Misleading>([at_most("b", 0.25)]) fails Unreadable { field: "b", reason: :misread }
+  expect words_at_site<Misleading>([at_most("b", 0.25)]) fails Unreadable {
+    field: "b",
+    reason: :misread,
+  }
 }

@@ -1,21 +1,6 @@
 // A site's limits are F64s, and these fields aren't.
-import steplimits { Guard, Limit, Packing, Reading, Refusal, ReportLine }
-
-const infinity = F64.infinity()
-
-fn closed(value: F64) -> Limit { Limit { value } }
-fn open(value: F64) -> Limit { Limit { value, is_open: true } }
-
-// The report on a record's only field, which is named x.
-fn line_for<R: Reading>(
-  low: Limit = Limit { value: -infinity },
-  high: Limit = Limit { value: infinity },
-  tolerance: F64? = none,
-) -> ReportLine {
-  var tolerances = Map<Text, F64>()
-  if tolerance is some(most) { tolerances["x"] = most }
-  Packing.of_record<R>(tolerances, [Guard { field: "x", low, high }]).report[0]
-}
+import steplimits { Packing, Refusal }
+import ./helpers { Finest, Tenths, closed, infinity, open, packed_at_site, refusal_of }
 
 data Count { x: Int } where -100 < x < 100
 data EditedCount { x: Int } where -3 < x < 10
@@ -23,34 +8,45 @@ data EditedCount { x: Int } where -3 < x < 10
 test "an integer's limits move in to whole numbers, as they would in the record" {
   low = each(open(-3.0), closed(-2.0), closed(-2.5), open(-2.1))
   high = each(open(10.0), closed(9.0), closed(9.5), open(9.1))
-  expect line_for<Count>(low, high, each(none, 0.0)) == Packing.of_record<EditedCount>().report[0]
+  expect packed_at_site<Count>(low, high, each(none, 0.0)).report[0]
+    == Packing.of_record<EditedCount>().report[0]
 }
 
 test "an integer's excluded limit can be repeated, but not loosened" {
-  expect "{line_for<Count>(open(-100.0), each(open(100.0), closed(99.9))).guard}"
+  expect "{packed_at_site<Count>(open(-100.0), each(open(100.0), closed(99.9))).report[0].guard}"
     == "-99 <= x <= 99"
-  expect line_for<Count>(high: closed(100.0)) fails Refusal { reason: :looser_than_record(_), .. }
-  expect line_for<Count>(low: open(-100.5)) fails Refusal { reason: :looser_than_record(_), .. }
+  expect packed_at_site<Count>(high: closed(100.0)) fails Refusal {
+    reason: :looser_than_record(_),
+    ..,
+  }
+
+  expect packed_at_site<Count>(low: open(-100.5)) fails Refusal {
+    reason: :looser_than_record(_),
+    ..,
+  }
 }
 
 test "limits that hold no integer are refused" {
   (low, high) =
     each((closed(2.25), closed(2.75)), (open(2.0), open(3.0)), (open(99.0), open(100.0)))
-  message = ("{line_for<Count>(low, high, each(none, infinity))}") catch e { "{e}" }
-  expect message == "x: no integer lies between its limits"
+  expect refusal_of(() => packed_at_site<Count>(low, high, each(none, infinity)))
+    == "x: no integer lies between its limits"
 }
 
 data Duty { x: u8 } where x >= 5
 data Wide { x: Int } where x >= 0
 
 test "a narrow integer's type is one of the record's limits" {
-  expect "{line_for<Duty>(high: open(256.0)).guard}" == "5 <= x <= 255"
-  expect line_for<Duty>(high: closed(300.0)) fails Refusal { reason: :looser_than_record(_), .. }
+  expect "{packed_at_site<Duty>(high: open(256.0)).report[0].guard}" == "5 <= x <= 255"
+  expect packed_at_site<Duty>(high: closed(300.0)) fails Refusal {
+    reason: :looser_than_record(_),
+    ..,
+  }
 }
 
 test "an excluded limit that has no integer just below it stays excluded" {
   high = open(each(1e18, infinity))
-  expect line_for<Wide>(high: high).guard.high == high
+  expect packed_at_site<Wide>(high: high).report[0].guard.high == high
 }
 
 // As F32s, 2.2 is a little more and 3.8 a little less.
@@ -60,9 +56,9 @@ data Inward { x: F32 } where 2.2 <= x < 3.8
 data Outward { x: F32 } where 2.1 <= x < 3.7
 
 test "an F32's limits can be repeated, and the stricter of each pair is kept" {
-  inward = line_for<Inward>(closed(2.2), open(3.8)).guard
+  inward = packed_at_site<Inward>(closed(2.2), open(3.8)).report[0].guard
   expect (inward.low, inward.high) == (closed(F64(F32(2.2))), open(F64(F32(3.8))))
-  outward = line_for<Outward>(closed(2.1), open(3.7)).guard
+  outward = packed_at_site<Outward>(closed(2.1), open(3.7)).report[0].guard
   expect (outward.low, outward.high) == (closed(2.1), open(3.7))
 }
 
@@ -72,32 +68,34 @@ test "an F32's limit can't be loosened by even one of its values" {
     (closed(2.2), closed(3.8)),
     (closed(2.2), open(1e300)),
   )
-  expect line_for<Inward>(low, high) fails Refusal { reason: :looser_than_record(_), .. }
+  expect packed_at_site<Inward>(low, high) fails Refusal { reason: :looser_than_record(_), .. }
 }
 
 data Fraction { x: F32 } where 0 < x < 1
 
 test "a tighter limit isn't refused for rounding to an F32's excluded one" {
-  guard = line_for<Fraction>(closed(1e-50), closed(0.999999999)).guard
+  guard = packed_at_site<Fraction>(closed(1e-50), closed(0.999999999)).report[0].guard
   expect (guard.low, guard.high) == (closed(1e-50), closed(0.999999999))
 }
 
 test "a site's limits have to hold an F32, even if a scale holds them" {
-  expect line_for<Inward>(closed(2.3), closed(2.3), 0.0) fails Refusal {
+  expect packed_at_site<Inward>(closed(2.3), closed(2.3), 0.0) fails Refusal {
     reason: :range_vanishes,
     ..,
   }
 }
 
-type Tenths = Decimal(1)
-
 data Ph { x: Tenths } where 6 <= x <= 8
 
 test "a site's limits have to leave a Decimal one of its values" {
-  expect line_for<Ph>(closed(7.3), closed(7.4)) fails Refusal { reason: :no_decimal_survives, .. }
-  exact = line_for<Ph>(closed(7.3), closed(7.4), 0.0)
+  expect packed_at_site<Ph>(closed(7.3), closed(7.4)) fails Refusal {
+    reason: :no_decimal_survives,
+    ..,
+  }
+
+  exact = packed_at_site<Ph>(closed(7.3), closed(7.4), 0.0).report[0]
   expect (exact.least, exact.greatest) == (7.3, 7.4)
-  expect line_for<Ph>(closed(7.31), closed(7.39), infinity) fails Refusal {
+  expect packed_at_site<Ph>(closed(7.31), closed(7.39), infinity) fails Refusal {
     reason: :no_decimal_fits,
     ..,
   }
@@ -106,15 +104,16 @@ test "a site's limits have to leave a Decimal one of its values" {
 test "limits with more places than a Decimal are blamed only if they hold none of its values" {
   (low, high) =
     each((closed(7.31), closed(7.39)), (open(7.3), open(7.4)), (open(7.3), closed(7.36)))
-  expect line_for<Ph>(low, high) fails Refusal { reason: :no_decimal_fits, .. }
-  expect line_for<Ph>(open(7.2999), open(7.34)) fails Refusal { reason: :no_decimal_survives, .. }
+  expect packed_at_site<Ph>(low, high) fails Refusal { reason: :no_decimal_fits, .. }
+  expect packed_at_site<Ph>(open(7.2999), open(7.34)) fails Refusal {
+    reason: :no_decimal_survives,
+    ..,
+  }
 }
-
-type Finest = Decimal(11)
 
 data Fine { x: Finest } where 0 <= x <= 110000
 
 test "a Decimal's 15 digits are counted in the limits that it now has" {
-  expect line_for<Fine>(tolerance: 0.0) fails Refusal { reason: :too_many_digits(_), .. }
-  expect line_for<Fine>(high: closed(50.05), tolerance: 0.0).greatest == 50.05
+  expect packed_at_site<Fine>(tolerance: 0.0) fails Refusal { reason: :too_many_digits(_), .. }
+  expect packed_at_site<Fine>(high: closed(50.05), tolerance: 0.0).report[0].greatest == 50.05
 }

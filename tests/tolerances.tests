@@ -1,20 +1,10 @@
 // Tolerances on guards that are written by hand.
 import steplimits { Guard, Limit, Packing, Refusal, Table }
-
-const infinity = F64.infinity()
-
-fn between(field: Str, low: F64, high: F64) -> Guard {
-  Guard { field, low: Limit { value: low }, high: Limit { value: high } }
-}
+import ./helpers { between, infinity, refusal_of, within }
 
 // The words for one guard.
 fn words_within(guard: Guard, tolerance: F64) -> List<u16> {
-  Packing.by_hand([guard], Map.of_pairs([(guard.field, tolerance)])).table.pack()
-}
-
-fn refusal_of(guards: [Guard], field: Text, tolerance: F64) -> Text? {
-  _ = Packing.by_hand(guards, Map.of_pairs([(field, tolerance)])) catch e { return "{e}" }
-  none
+  Packing.by_hand([guard], within(guard.field, tolerance)).table.pack()
 }
 
 const hz = between("hz", 49.95, 50.05)
@@ -48,12 +38,15 @@ test "an excluded limit can be held closely, but it has to move" {
   table = Table.unpack(words)
   expect words.size == 4 and table.accepts([81.499]) and table.accepts([-infinity])
   expect not table.accepts([81.5])
-  expect refusal_of([coolant], "coolant", 0.0) == "coolant: no packing meets its tolerance of 0"
+  expect refusal_of(() => Packing.by_hand([coolant], within("coolant", 0.0)))
+    == "coolant: no packing meets its tolerance of 0"
 }
 
 test "the first guard that's refused is named, with or without a tolerance" {
-  expect refusal_of([dose, rpm], "dose", 1.0) == "dose: no packing meets its tolerance of 1"
-  expect refusal_of([rpm, dose], "dose", 1.0) == "rpm: no 16-bit number lies between its limits"
+  expect refusal_of(() => Packing.by_hand([dose, rpm], within("dose", 1.0)))
+    == "dose: no packing meets its tolerance of 1"
+  expect refusal_of(() => Packing.by_hand([rpm, dose], within("dose", 1.0)))
+    == "rpm: no 16-bit number lies between its limits"
 }
 
 test "even an infinite tolerance needs a finite value to pass" {
@@ -86,12 +79,14 @@ test "a bad tolerance is refused by its name, ahead of any guard" {
 }
 
 test "the message for a bad tolerance says what's wrong with it" {
-  expect refusal_of([hz], "hz", -0.1) == "hz: a tolerance has to be 0 or more, and not -0.1"
-  expect refusal_of([hz], "Hz", 0.1) == "Hz: there's a tolerance for this name, but no guard"
+  expect refusal_of(() => Packing.by_hand([hz], within("hz", -0.1)))
+    == "hz: a tolerance has to be 0 or more, and not -0.1"
+  expect refusal_of(() => Packing.by_hand([hz], within("Hz", 0.1)))
+    == "Hz: there's a tolerance for this name, but no guard"
 }
 
 test "a tolerance holds for each guard of its name, and for no other" {
-  packing = Packing.by_hand([hz, coolant, hz], Map.of_pairs([("hz", 0.0)]))
+  packing = Packing.by_hand([hz, coolant, hz], within("hz", 0.0))
   expect packing.table.pack() == words_within(hz, 0.0) + [0xfc00, 0x5517] + words_within(hz, 0.0)
   expect packing.report.map(line => "{line}")[..2] == [
     "49.95 <= hz <= 50.05 is packed as 49.95 to 50.05, losing 0 and 0, on a scale with unit 0.01 and zero 4995",

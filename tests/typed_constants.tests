@@ -1,6 +1,7 @@
 // A constant of one float type that limits a field of the other. The compiler reports it as its
 // text, which isn't quite the limit that the record has.
 import steplimits { Packing, Reading, Refusal, Table, guards_of }
+import ./helpers { infinity, refusal_of, table_within, within }
 
 fn collected<R: Reading>() -> Text { "{guards_of<R>()[0]}" }
 
@@ -15,7 +16,7 @@ data Pump { pressure: F32 } where 2 <= pressure <= top
 test "a collected guard has its constant's real value" {
   guards = guards_of<Valve>()
   expect not guards[0].accepts(0.7)
-  expect not Packing.by_hand(guards, Map.of_pairs([("x", 0.0)])).table.accepts([0.7])
+  expect not Packing.by_hand(guards, within("x", 0.0)).table.accepts([0.7])
   expect Table.of(guards).pack() == [0xfc00, 0x3999]
 
   expect collected<Valve>() == "x <= 0.699999988079071"
@@ -83,10 +84,6 @@ test "an F32's guard accepts just the values that its type does" {
   expect_exact_f32<NarrowSums>(x => NarrowSums.of(x) is not none)
 }
 
-fn within<R: Reading>(field: Text, tolerance: F64) -> Packing {
-  Packing.of_record<R>(Map.of_pairs([(field, tolerance)]))
-}
-
 const narrow_pa: F32 = 90000.7
 const wide_pa: F64 = 90000.3
 const least_hz: F32 = 49.99
@@ -97,7 +94,7 @@ data NarrowAir { pa: F32 } where wide_pa <= pa <= 110000
 data Grid { hz: F64 } where least_hz <= hz <= most_hz
 
 test "a guard that only a scale can hold is packed by its constant's real value" {
-  packing = within<Air>("pa", 1.0)
+  packing = Packing.of_record<Air>(within("pa", 1.0))
   expect packing.table.pack() == [0x7f0a, 0x2329, 0xbb70, 0x67cf]
   expect (packing.report[0].low_loss, packing.report[0].high_loss) == (0.0, 0.0)
   expect packing.table.accepts([90_000.703125]) and not packing.table.accepts([90_000.7])
@@ -105,18 +102,14 @@ test "a guard that only a scale can hold is packed by its constant's real value"
   expect Table.of(guards_of<Air>()) fails Refusal { field: "pa", reason: :range_vanishes }
 }
 
-test "so is an F32's, and a narrow one between two constants" {
-  air = within<NarrowAir>("pa", 1.0).table
+test "a scale goes by real values on an F32, and in a narrow range between two constants" {
+  air = table_within<NarrowAir>("pa", 1.0)
   expect air.ranges[0].scale() is not none and not air.accepts([90_000.296875])
   expect air.accepts([90_002.0]) and air.accepts([109_999.0])
 
-  grid = within<Grid>("hz", 0.001).table
+  grid = table_within<Grid>("hz", 0.001)
   expect grid.ranges[0].scale() is not none and grid.accepts([49.992])
   expect not grid.accepts([49.99]) and not grid.accepts([49.995])
-}
-
-fn outcome<R: Reading>(field: Text, tolerance: F64) -> Text {
-  ("{within<R>(field, tolerance).report}") catch e { "{e}" }
 }
 
 // These are 90000.625 and 90010.25, which is a few F32 steps from each one's text.
@@ -135,11 +128,11 @@ test "a range is found however little of it the text has, and an empty one isn't
   expect limits_within<Summed>() == [90_000.625, 90_010.25]
   expect limits_within<ExactlySummed>() == [90_000.625, 90_000.625]
   expect limits_within<Endless>() == [70_000.0, F64(F32.max_value())]
-  expect outcome<Emptied>("", 1.0) == ": no packing meets its tolerance of 1"
+  expect refusal_of(() => table_within<Emptied>("", 1.0)) == ": no packing meets its tolerance of 1"
 }
 
 fn limits_within<R: Reading>() -> [F64; 2] {
-  guard = within<R>("", F64.infinity()).report[0].guard
+  guard = Packing.of_record<R>(within("", infinity)).report[0].guard
   expect guards_of<R>() == [guard]
   [guard.low.value, guard.high.value]
 }
@@ -150,15 +143,19 @@ data Hidden { pa: F64, flow: F64 } where 3 <= flow <= 2, narrow_pa <= pa <= 1100
 data Written { pa: F64, flow: F64 } where 3 <= flow <= 2, 90000.7 <= pa <= 110000
 
 test "a constant's text isn't blamed when another field has no value" {
-  expect outcome<Tried>("pa", 0.0) == "flow: no 16-bit number lies between its limits"
-  expect outcome<Hidden>("pa", 0.0) == "flow: no 16-bit number lies between its limits"
-  expect outcome<Written>("pa", 0.0) == "pa: no packing meets its tolerance of 0"
+  expect refusal_of(() => table_within<Tried>("pa", 0.0))
+    == "flow: no 16-bit number lies between its limits"
+  expect refusal_of(() => table_within<Hidden>("pa", 0.0))
+    == "flow: no 16-bit number lies between its limits"
+  expect refusal_of(() => table_within<Written>("pa", 0.0))
+    == "pa: no packing meets its tolerance of 0"
 }
 
 data TriedSum { pa: F64, flow: F64 } where low_sum <= pa, 3 <= flow <= 2
 
-test "nor is the text of a sum, which is further off" {
-  expect outcome<TriedSum>("pa", 0.0) == "flow: no 16-bit number lies between its limits"
+test "the text of an F32 sum isn't blamed when another field has no value" {
+  expect refusal_of(() => table_within<TriedSum>("pa", 0.0))
+    == "flow: no 16-bit number lies between its limits"
 }
 
 // As an F32, this is 0.5.
@@ -167,7 +164,7 @@ const over_half: F32 = 0.50000001
 data Half { x: F64 } where x == over_half
 
 test "a guard that vanishes only by its text is refused, but not for its tolerance" {
-  expect outcome<Half>("x", 1.0)
+  expect refusal_of(() => table_within<Half>("x", 1.0))
     == "x: its limits can't be read exactly, so write them out as numbers"
   expect guards_of<Half>() fails Refusal { field: "x", reason: :range_vanishes }
 }

@@ -1,7 +1,8 @@
 // What the tests in this folder share.
-import steplimits { Guard, Limit, Packing, Reading, Table, Tolerances }
+import steplimits { Guard, Limit, Packing, Reading, Table, Tolerances, guards_of }
 
 pub const infinity = F64.infinity()
+pub const not_a_number = 0.0 / 0.0
 
 pub type Tenths = Decimal(1)
 pub type Hundredths = Decimal(2)
@@ -25,6 +26,9 @@ pub fn table_within<R: Reading>(field: Text, tolerance: F64) -> Table {
   Table.unpack(Packing.of_record<R>(within(field, tolerance)).table.pack())
 }
 
+// Whether a table's first guard has a scale.
+pub fn is_scaled(table: Table) -> Bool { table.ranges[0].scale() is not none }
+
 pub fn words_at_site<R: Reading>(
   site_limits: [Guard],
   tolerances: Tolerances = Map(),
@@ -46,4 +50,20 @@ pub fn packed_at_site<R: Reading>(
 pub fn refusal_of<T, E: Shown>(call: fn() -> T fails E) -> Text? {
   _ = call() catch refusal { return "{refusal}" }
   none
+}
+
+// Each guard's field, with its limits once they're rounded.
+pub fn rounded<R: Reading>() -> List<Text> {
+  guards = guards_of<R>()
+  table = Table.of(guards)
+  List.filled_by(guards.size, i => {
+    range = table.ranges[i]
+    "{guards[i].field} {F64(range.low().to_f32())} {F64(range.high().to_f32())}"
+  })
+}
+
+pub fn expect_same_with_a_report<R: Reading>() {
+  plain = ("{Table.of(guards_of<R>()).pack()}") catch problem { "{problem}" }
+  reported = ("{Packing.of_record<R>().table.pack()}") catch problem { "{problem}" }
+  expect reported == plain
 }

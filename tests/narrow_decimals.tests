@@ -1,10 +1,10 @@
 // Decimal fields whose ranges are so narrow that rounding may leave none of their values.
 import steplimits { Guard, Limit, Reading, Refusal, Table, guards_of }
 import ./helpers { Hundredths, Tenths }
+import ./records { Blood }
 
 fn table_of<R: Reading>() -> Table { Table.of(guards_of<R>()) }
 
-data Blood { ph: Tenths } where 7.3 <= ph <= 7.4
 data Negative { ph: Tenths } where -7.4 <= ph <= -7.3
 data Supply { volts: Hundredths } where 100.05 <= volts <= 100.10
 data HalfOpen { ph: Tenths } where 7.4 <= ph < 7.5

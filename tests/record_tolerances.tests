@@ -1,11 +1,9 @@
 // Tolerances on a record's fields, whose types decide which values can pass.
-import steplimits { Packing, Reading, Refusal, Table, Unreadable }
-import ./helpers { Finest, Hundredths, Tenths, refusal_of, table_within }
-
-fn is_scaled(table: Table) -> Bool { table.ranges[0].scale() is not none }
+import steplimits { Packing, Refusal, Table }
+import ./helpers { Finest, Hundredths, Tenths, is_scaled, refusal_of, table_within }
+import ./records { Air }
 
 data Grid { hz: F64 } where 49.95 <= hz <= 50.05
-data Air { pa: F64 } where 90000 <= pa <= 110000
 data Cooling { coolant: F64 } where coolant < 81.5
 
 const built = table_within<Grid>("hz", 0.0).pack()
@@ -113,44 +111,4 @@ test "a Decimal gets no scale if a limit has more than 15 digits" {
   expect is_scaled(table_within<Longest>("pa", 0.001))
   expect table_within<TooLong>("pa", 0.0) fails Refusal { field: "pa", reason: :too_many_digits(_) }
   expect not is_scaled(table_within<TooLong>("pa", 0.001))
-}
-
-// The compiler reports each of these as its text, which is less than a 16-bit step from its value.
-const tenth: F32 = 0.1
-const seven_tenths: F32 = 0.7
-const wide_tenth: F64 = 0.1
-const wide_seven_tenths: F64 = 0.7
-
-type Closed = F64 where tenth <= it <= seven_tenths
-type Open = F64 where tenth < it < seven_tenths
-type Narrow = F32 where wide_seven_tenths <= it and it < 1
-type NarrowOpen = F32 where it > wide_tenth
-
-fn limits<R: Reading>() -> (F64, F64) {
-  guard = Packing.of_record<R>().report[0].guard
-  (guard.low.value, guard.high.value)
-}
-
-test "a constant whose text is a little off is taken at its real value" {
-  expect limits<Closed>() == (F64(tenth), F64(seven_tenths))
-  expect limits<Open>() == (F64(tenth), F64(seven_tenths))
-  expect limits<Narrow>() == (F64(seven_tenths.nextafter(1.0)), 1.0)
-  expect limits<NarrowOpen>() == (F64(tenth.nextafter(0.0)), F64.infinity())
-}
-
-// By their text, these would be packed exactly, as 0.1 and 0.7.
-test "a scale lets nothing past a constant's real value, or loses too much of it" {
-  table = table_within<Closed>("", 2e-5)
-  expect is_scaled(table) and not table.accepts([0.1]) and not table.accepts([0.7])
-  expect table.accepts([F64(tenth) + 2e-5]) and table.accepts([F64(seven_tenths) - 2e-5])
-  expect table_within<Closed>("", 0.0) fails Refusal { reason: :tolerance_not_met(_), .. }
-  expect not is_scaled(table_within<Closed>("", 0.001))
-}
-
-const narrow_over: F32 = 0.50000001
-
-data Misleading { b: F64 } where b < narrow_over
-
-test "a constant that would change a table with no scale is still refused" {
-  expect table_within<Misleading>("b", 0.001) fails Unreadable { field: "b", reason: :misread }
 }

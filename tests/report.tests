@@ -1,6 +1,6 @@
 // The report on a table that's made with no tolerances.
-import steplimits { Guard, Limit, Packing, Refusal, Table, Unreadable, guards_of }
-import ./helpers { Tenths }
+import steplimits { Guard, Limit, Packing, Refusal, Table, guards_of }
+import ./records { Air, Blood }
 
 data Plant { hz: F64, pa: F64, coolant: F64, pulses: u32 }
   where 49.95 <= hz <= 50.05, 20000 <= pa <= 110000, coolant < 81.5, pulses < 10
@@ -43,13 +43,6 @@ fn expect_same_outcome(guards: [Guard]) {
   expect reported == plain
 }
 
-data Blood { ph: Tenths } where 7.3 <= ph <= 7.4
-data Air { pa: F64 } where 90000 <= pa <= 110000
-
-const narrow_over: F32 = 0.50000001
-
-data Misleading { b: F64 } where b < narrow_over
-
 test "a record is refused as it is without a report" {
   expect Packing.of_record<(Blood, Air)>() fails Refusal {
     field: "0.ph",
@@ -57,5 +50,4 @@ test "a record is refused as it is without a report" {
   }
 
   expect Packing.of_record<(Air, Blood)>() fails Refusal { field: "0.pa", reason: :range_vanishes }
-  expect Packing.of_record<(Air, Misleading)>() fails Unreadable { field: "1.b", reason: :misread }
 }

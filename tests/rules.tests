@@ -1,23 +1,10 @@
 import half { F16 }
-import steplimits {
-  Guard, Limit, Packing, Reading, Refusal, Table, Unreadable, UnreadableReason, guards_of,
-}
+import steplimits { Guard, Limit, Refusal, Table, Unreadable, UnreadableReason, guards_of }
 import ./claimed { Claimed }
-import ./helpers { Tenths }
+import ./helpers { Tenths, expect_same_with_a_report, rounded }
 import ./lent { Lent, Withheld }
-
-// Each guard's field, with its limits once they're rounded.
-fn rounded<R: Reading>() -> List<Text> {
-  guards = guards_of<R>()
-  table = Table.of(guards)
-  List.filled_by(guards.size, i => {
-    range = table.ranges[i]
-    "{guards[i].field} {F64(range.low().to_f32())} {F64(range.high().to_f32())}"
-  })
-}
-
-data Cooling { coolant: F64, spare: F64, pressure: F64 }
-  where 2.1 <= pressure <= 3.8, coolant < 81.5
+import ./records { Cooling, Frigid, NarrowSliver, Trickle }
+import ./typed_constants { Mixed }
 
 test "limited fields are collected in the record's order" {
   coolant = Guard { field: "coolant", high: Limit { value: 81.5, is_open: true } }
@@ -94,41 +81,6 @@ test "a literal means what it does in its field's type" {
   expect rounded<Wide>() == ["below -Infinity 0.5", "up_to -Infinity 0.499755859375"]
 }
 
-const tenth: F32 = 0.1
-const over_half = 0.50000001
-
-data Mixed { a: F64, b: F32, c: F64 } where a <= tenth, b < over_half, c < over_half
-
-test "a constant may have either float type" {
-  expect rounded<Mixed>()
-    == ["a -Infinity 0.0999755859375", "b -Infinity 0.499755859375", "c -Infinity 0.5"]
-}
-
-// The first two are 0.5, the third is under it, and the last is 0.099609375 and not 0.1.
-const narrow_over: F32 = 0.50000001
-const narrow_under: F32 = 0.499999999
-const wide_under: F64 = 0.499999999
-const difference: F32 = 10_000.1 - 10_000.0
-
-data TooHigh { a: F64, b: F64 } where a > 0, b < narrow_over
-data TooLow { a: F64, b: F64 } where a > 0, b > narrow_under
-data TooHighForF32 { b: F32 } where b <= wide_under
-data Computed { b: F32 } where b < difference
-data NotHighEnough { b: F64 } where b <= narrow_under
-data NotLowEnough { b: F64 } where b >= narrow_over
-
-test "a constant whose text would let a bad reading through is refused" {
-  expect guards_of<TooHigh>() fails Unreadable { field: "b", reason: :misread }
-  expect guards_of<TooLow>() fails Unreadable { field: "b", reason: :misread }
-  expect guards_of<TooHighForF32>() fails Unreadable { field: "b", reason: :misread }
-  expect guards_of<Computed>() fails Unreadable { field: "b", reason: :misread }
-}
-
-test "a constant whose text would round a step too far is refused" {
-  expect guards_of<NotHighEnough>() fails Unreadable { field: "b", reason: :misread }
-  expect guards_of<NotLowEnough>() fails Unreadable { field: "b", reason: :misread }
-}
-
 data Related { inlet: F64, outlet: F64 } where inlet > 0, inlet < outlet
 data Notched { speed: F64 } where speed < 5 or speed > 7
 
@@ -153,66 +105,6 @@ test "a declared range that would vanish is refused by name" {
   expect rounded<Tight>() fails Refusal { field: "flow", reason: :range_vanishes }
 }
 
-data Step { level: F32, flow: F64 } where level < difference, 2.1 <= flow <= 2.101
-
-test "a guard that vanishes doesn't excuse the others from being confirmed" {
-  expect guards_of<Step>() fails Unreadable { field: "level", reason: :misread }
-}
-
-// Each of these has values, but no finite 16-bit one.
-type Sliver = F64 where 2.1 < it < 2.101
-type NarrowSliver = F32 where 2.1 < it < 2.101
-type Boiling = F64 where it >= 70_000
-type Frigid = F32 where it < -70_000
-type Odd = Int where it == 2049
-type Racing = u32 where it > 70_000
-type Sunken = i32 where it < -70_000
-type Overdrawn = Tenths where it < -70_000.5
-
-fn expect_confirmed_beside<V: Reading>() {
-  guards = guards_of<(V, Cooling)>()
-  expect Table.of(guards) fails Refusal { field: "0", reason: :range_vanishes }
-  expect Table.of(guards[1..]).pack() == Table.of(guards_of<Cooling>()).pack()
-
-  expect guards_of<(V, TooHigh)>() fails Unreadable { field: "1.b", reason: :misread }
-  expect guards_of<(TooLow, V)>() fails Unreadable { field: "0.b", reason: :misread }
-  expect guards_of<(V, NotLowEnough, V)>() fails Unreadable { field: "1.b", reason: :misread }
-}
-
-test "the other guards are confirmed and returned, however one vanishes" {
-  expect_confirmed_beside<Sliver>()
-  expect_confirmed_beside<NarrowSliver>()
-  expect_confirmed_beside<Boiling>()
-  expect_confirmed_beside<Frigid>()
-  expect_confirmed_beside<Odd>()
-  expect_confirmed_beside<Racing>()
-  expect_confirmed_beside<Sunken>()
-  expect_confirmed_beside<Overdrawn>()
-}
-
-data Pinched { b: F64 } where narrow_over <= b <= 0.5001
-
-test "a guard that only vanishes by its constant's text is refused as misread" {
-  expect Pinched { b: 0.5 }.b == 0.5
-  expect guards_of<Pinched>() fails Unreadable { field: "b", reason: :misread }
-}
-
-test "a Decimal that rounding leaves no value doesn't excuse the others from being confirmed" {
-  expect guards_of<(Trickle, TooHigh)>() fails Unreadable { field: "1.b", reason: :misread }
-  expect guards_of<(Pinched, Trickle)>() fails Unreadable { field: "0.b", reason: :misread }
-}
-
-const not_a_number = 0.0 / 0.0
-
-data Reversed { level: F32, flow: F64 } where 3.8 <= flow <= 2.1, level < difference
-data Undefined { level: F32, flow: F64 } where flow < not_a_number, level < difference
-
-test "no guard is returned if a vanished one leaves no record to confirm it against" {
-  expect guards_of<Reversed>() fails Refusal { field: "flow", reason: :range_vanishes }
-  expect guards_of<Undefined>() fails Refusal { field: "flow", reason: :limit_is_nan }
-  expect guards_of<(Sliver, Reversed)>() fails Refusal { field: "0", reason: :range_vanishes }
-}
-
 type Celsius = F64 where it > -273.15
 type Hot = Celsius where it >= 50
 type Bar = distinct F32 where it <= 3.8
@@ -229,12 +121,7 @@ test "limits are gathered from fields' types and inner records" {
   ]
 }
 
-type Misleading = F64 where it < narrow_over
-data Inner { level: Misleading }
-data Outer { inner: Inner }
-
 test "an inner field is refused by its whole path" {
-  expect guards_of<Outer>() fails Unreadable { field: "inner.level", reason: :misread }
   expect guards_of<(Pump, Related)>() fails Unreadable { field: "1", reason: :not_a_limit(_) }
 }
 
@@ -341,7 +228,6 @@ type TooFine = Decimal(12)
 data Water { ph: Ph, flow: Tenths, spare: Tenths, dose: Fine, drift: Tenths, trace: TooFine }
   where 2.1 <= flow < 2.3, dose <= 0.49999999999, drift > -900_000_000_000_000_000.1
 
-data Trickle { flow: Tenths } where 2.1 <= flow < 2.2
 data Assay { trace: TooFine } where trace < 1
 
 test "Decimals" {
@@ -366,25 +252,8 @@ test "the table and the type agree on every 16-bit value" {
   }
 }
 
-fn expect_same_with_a_report<R: Reading>() {
-  plain = ("{Table.of(guards_of<R>()).pack()}") catch problem { "{problem}" }
-  reported = ("{Packing.of_record<R>().table.pack()}") catch problem { "{problem}" }
-  expect reported == plain
-}
-
 test "a record gets the same words or the same refusal with a report" {
   expect_same_with_a_report<(Layered, Spelled, Counts, Narrow, Wide, Mixed, Plant, Water, Vast)>()
-  expect_same_with_a_report<TooHigh>()
-  expect_same_with_a_report<TooLow>()
-  expect_same_with_a_report<TooHighForF32>()
-  expect_same_with_a_report<Computed>()
-  expect_same_with_a_report<NotHighEnough>()
-  expect_same_with_a_report<NotLowEnough>()
-  expect_same_with_a_report<Pinched>()
-  expect_same_with_a_report<Step>()
-  expect_same_with_a_report<Reversed>()
-  expect_same_with_a_report<Undefined>()
   expect_same_with_a_report<Related>()
   expect_same_with_a_report<(NarrowSliver, Frigid, Trickle)>()
-  expect_same_with_a_report<(Trickle, Boiling, TooHigh)>()
 }

@@ -31,7 +31,7 @@ test "an included limit stays as it's given, even if that rejects the F32 neares
 }
 
 // A limit is drawn in eighths of a step from some F32, so it's on one, near one or halfway.
-type Eighths = Int where -20 <= it <= 20
+pub type Eighths = Int where -20 <= it <= 20
 
 const anchors: List<F32> = [3.5, 3.7, -50.05, 1.0, 0.0, 90_000.7]
 
@@ -69,32 +69,12 @@ test "a guard passes just the F32s that the site's limit does" (eighths: Eighths
   }
 }
 
-const top: F64 = 3.7
-
-data Pump { x: F32 } where 2 <= x <= top
-
-test "a site may repeat a limit that's an F64 constant" {
-  packing = packed_at_site<Pump>(closed(2.5), closed(top))
-  expect packing.table.pack() == [0x4100, 0x4366]
-  expect "{packing.report[0].guard}" == "2.5 <= x <= 3.6999998092651367"
-  expect packed_at_site<Pump>(high: closed(3.7000001)) fails Refusal {
-    reason: :looser_than_record(_),
-    ..,
-  }
-}
-
-// The nearest F32 is above 3.7, and below 3.8.
-const higher_top: F64 = 3.8
-
 data Written { x: F32 } where -3.8 <= x <= 3.7
 data WrittenOpen { x: F32 } where -3.8 < x < 3.7
-data Named { x: F32 } where -higher_top <= x <= top
-data NamedOpen { x: F32 } where -higher_top < x < top
-data Swapped { x: F32 } where -top <= x < higher_top
 data Even { x: F32 } where -3.5 < x <= 3.5
 
 // Tries a site's limit near one of R's own.
-fn expect_looser_only_if_it_passes_more<R: Reading>(
+pub fn expect_looser_only_if_it_passes_more<R: Reading>(
   eighths: Eighths,
   is_open: Bool,
   is_upper: Bool,
@@ -123,9 +103,6 @@ test "a limit is looser just if it passes an F32 that the record rejects" {
   (eighths, is_open, is_upper) = (each(-20..=20), each(false, true), each(false, true))
   expect_looser_only_if_it_passes_more<Written>(eighths, is_open, is_upper)
   expect_looser_only_if_it_passes_more<WrittenOpen>(eighths, is_open, is_upper)
-  expect_looser_only_if_it_passes_more<Named>(eighths, is_open, is_upper)
-  expect_looser_only_if_it_passes_more<NamedOpen>(eighths, is_open, is_upper)
-  expect_looser_only_if_it_passes_more<Swapped>(eighths, is_open, is_upper)
   expect_looser_only_if_it_passes_more<Even>(eighths, is_open, is_upper)
 }
 

@@ -1,6 +1,8 @@
 // A site's own limits on a record's F64 fields.
-import steplimits { Guard, Limit, Packing, Refusal, Unreadable }
-import ./helpers { Tenths, at_least, at_most, between, infinity, refusal_of, within, words_at_site }
+import steplimits { Guard, Limit, Packing, Refusal }
+import ./helpers {
+  Tenths, at_least, at_most, between, infinity, not_a_number, refusal_of, within, words_at_site,
+}
 
 data Pump { coolant: F64, pressure: F64, hours: F64 } where coolant < 81.5, 2.1 <= pressure <= 3.8
 
@@ -159,8 +161,6 @@ test "a site may repeat the record's limits, or give none" {
 
 data Reversed { flow: F64 } where 3 <= flow <= 2
 
-const not_a_number = 0.0 / 0.0
-
 data Undefined { flow: F64 } where flow > not_a_number
 
 test "a record's own empty range is refused for its tolerance, unless the site limits it" {
@@ -187,25 +187,4 @@ test "the first refused guard goes by the site's limits, even if no record can b
 
   expect words_at_site<Reversed>([at_most("flow", 4.0)]) fails Refusal { field: "flow", .. }
   expect words_at_site<Reversed>([lower_pressure]) fails Refusal { field: "pressure", .. }
-}
-
-// The compiler reports each of these as its text, which isn't quite its value.
-const seven_tenths: F32 = 0.7
-const narrow_over: F32 = 0.50000001
-
-data Valve { lift: F64 } where lift <= seven_tenths
-data Misleading { b: F64 } where b < narrow_over
-
-test "a site's limits are compared with those that the record really has" {
-  expect words_at_site<Valve>([at_most("lift", 0.7)]) fails Refusal {
-    reason: :looser_than_record(_),
-    ..,
-  }
-
-  line = Packing.of_record<Valve>(site_limits: [at_least("lift", 0.5)]).report[0]
-  expect line.guard == between("lift", 0.5, F64(seven_tenths))
-  expect words_at_site<Misleading>([at_most("b", 0.25)]) fails Unreadable {
-    field: "b",
-    reason: :misread,
-  }
 }

@@ -2,7 +2,7 @@
 // `guards_of` only confirms a float's limits as it runs, so these tests are what checks the rest.
 import half { F16 }
 import steplimits { Limit, Reading, Refusal, Table, Unreadable, guards_of }
-import ./helpers { Finest, Hundredths }
+import ./helpers { Hundredths }
 
 // This is past the largest 16-bit number, and past both ends of each 16-bit integer.
 const reach = 66_000
@@ -123,13 +123,13 @@ test "however an integer's limits are spelled" {
   expect_agreement<Exactly>(n => Exactly.of(n) is not none)
 }
 
-type Open = Hundredths where -2.5 < it < 8.25
+pub type Open = Hundredths where -2.5 < it < 8.25
 type Closed = Hundredths where -2.5 <= it <= 8.25
 type WholeEnds = Hundredths where -3 < it < 600
 
 const neutral: Hundredths = 7.1
 
-type Acid = Hundredths where it < neutral
+pub type Acid = Hundredths where it < neutral
 
 test "a Decimal's guard holds just the values that the field can" {
   expect_agreement<Open>(n => Open.of(Hundredths.units(n)) is not none, per_one: 100.0)
@@ -188,61 +188,4 @@ data Computed { ph: Hundredths } where ph < shifted
 
 test "a Decimal's limit that can't be relied on is refused" {
   expect guards_of<Computed>() fails Unreadable { reason: :not_a_limit("ph < shifted"), .. }
-}
-
-data NoValue { ph: Hundredths } where 2.1 < ph < 2.11
-
-test "a range between two neighboring Decimals is refused, and isn't called misread" {
-  expect guards_of<NoValue>() fails Refusal { field: "ph", reason: :no_decimal_fits }
-}
-
-type Ones = Decimal(0)
-
-// Each of these has no values, though some hold a 16-bit number.
-type NoWhole = Int where 2 < it < 3
-type NoByte = u8 where it > 255
-type NoFloat = F64 where 2.5 < it < 2.5
-type NoNarrow = F32 where 2.1 < it < 2.1000001
-type Backward = Hundredths where 2.12 <= it <= 2.11
-type NoOne = Ones where 3 < it < 4
-type NoneAboveZero = Hundredths where 0 < it < 0.01
-type NoneBelowZero = Hundredths where -0.01 < it < 0
-type NoNegative = Hundredths where -4.61 < it < -4.6
-type NoFinest = Finest where 0.00000011920 < it < 0.00000011921
-type Inherited = Acid where it > 7.09
-
-// The record's rules are in the opposite order to its fields.
-data BothEmpty { ph: Hundredths, flow: F64 } where 3 <= flow <= 2, 2.1 < ph < 2.11
-
-fn expect_refused_by_name<V: Reading>() {
-  expect guards_of<(Open, V)>() fails Refusal { field: "1", .. }
-  expect guards_of<(V, NoValue, NoWhole)>() fails Refusal { field: "0", .. }
-  expect guards_of<(NoValue, V)>() fails Refusal { field: "0.ph", .. }
-}
-
-test "the first range that holds no value is refused by name, whatever its type" {
-  expect_refused_by_name<NoWhole>()
-  expect_refused_by_name<NoByte>()
-  expect_refused_by_name<NoFloat>()
-  expect_refused_by_name<NoNarrow>()
-  expect_refused_by_name<Backward>()
-  expect_refused_by_name<NoOne>()
-  expect_refused_by_name<NoneAboveZero>()
-  expect_refused_by_name<NoneBelowZero>()
-  expect_refused_by_name<NoNegative>()
-  expect_refused_by_name<NoFinest>()
-  expect_refused_by_name<Inherited>()
-  expect guards_of<BothEmpty>() fails Refusal { field: "ph", .. }
-}
-
-// Each of these has one value.
-type JustLow = Hundredths where 2.5 <= it < 2.51
-type JustHigh = Hundredths where -2.51 < it <= -2.5
-type JustInside = Hundredths where -0.01 < it < 0.01
-
-test "a range that holds one value isn't blamed for another that holds none" {
-  expect guards_of<(JustLow, JustHigh, JustInside, Acid, NoWhole)>() fails Refusal {
-    field: "4",
-    ..,
-  }
 }

@@ -21,6 +21,8 @@ pub fn between(field: Str, low: F64, high: F64) -> Guard {
 // A tolerance for one field.
 pub fn within(field: Text, tolerance: F64) -> Tolerances { Map.of_pairs([(field, tolerance)]) }
 
+pub fn table_of<R: Reading>() -> Table { Table.of(guards_of<R>()) }
+
 // The table that a controller gets for a record that has one tolerance.
 pub fn table_within<R: Reading>(field: Text, tolerance: F64) -> Table {
   Table.unpack(Packing.of_record<R>(within(field, tolerance)).table.pack())

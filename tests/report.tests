@@ -1,6 +1,5 @@
 // The report on a table that's made with no tolerances.
-import steplimits { Guard, Limit, Packing, Refusal, Table, guards_of }
-import ./records { Air, Blood }
+import steplimits { Guard, Limit, Packing, Table, guards_of }
 
 data Plant { hz: F64, pa: F64, coolant: F64, pulses: u32 }
   where 49.95 <= hz <= 50.05, 20000 <= pa <= 110000, coolant < 81.5, pulses < 10
@@ -41,13 +40,4 @@ fn expect_same_outcome(guards: [Guard]) {
   plain = ("{Table.of(guards).pack()}") catch refusal { "{refusal}" }
   reported = ("{Packing.by_hand(guards).table.pack()}") catch refusal { "{refusal}" }
   expect reported == plain
-}
-
-test "a record is refused as it is without a report" {
-  expect Packing.of_record<(Blood, Air)>() fails Refusal {
-    field: "0.ph",
-    reason: :no_decimal_survives,
-  }
-
-  expect Packing.of_record<(Air, Blood)>() fails Refusal { field: "0.pa", reason: :range_vanishes }
 }

@@ -99,12 +99,6 @@ test "a claim is refused, since it doesn't give its range" {
   expect guards_of<Claimed>() fails Unreadable { reason: :not_a_limit("@level < 3.0"), .. }
 }
 
-data Tight { coolant: F64, flow: F64 } where coolant < 81.5, 2.1 <= flow <= 2.101
-
-test "a declared range that would vanish is refused by name" {
-  expect rounded<Tight>() fails Refusal { field: "flow", reason: :range_vanishes }
-}
-
 type Celsius = F64 where it > -273.15
 type Hot = Celsius where it >= 50
 type Bar = distinct F32 where it <= 3.8

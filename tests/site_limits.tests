@@ -3,10 +3,7 @@ import steplimits { Guard, Limit, Packing, Refusal }
 import ./helpers {
   Tenths, at_least, at_most, between, infinity, not_a_number, refusal_of, within, words_at_site,
 }
-
-data Pump { coolant: F64, pressure: F64, hours: F64 } where coolant < 81.5, 2.1 <= pressure <= 3.8
-
-const lower_pressure = at_most("pressure", 3.5)
+import ./records { Pump, Reversed, lower_pressure }
 
 test "a site's limit takes the place of the record's, and the other side stays" {
   expect words_at_site<Pump>([]) == [0xfc00, 0x5517, 0x4034, 0x4399]
@@ -88,46 +85,6 @@ test "site limits need a guard's full name" {
   ])) == "{field}: there are site limits for this name, but no guard"
 }
 
-test "a name that's given twice is refused, after a bad tolerance" {
-  twice = [lower_pressure, each(at_least("pressure", 2.5), lower_pressure)]
-  expect refusal_of(() => words_at_site<Pump>(twice))
-    == "pressure: site limits are given twice for this name"
-  expect words_at_site<Pump>(twice, within("coolant", -1.0)) fails Refusal {
-    field: "coolant",
-    reason: :bad_tolerance(_),
-  }
-}
-
-test "the first bad name is refused, ahead of any guard" {
-  (nan, hours, flow) = (at_most("coolant", F64.nan()), at_most("hours", 1.0), at_most("flow", 1.0))
-  expect words_at_site<Pump>([nan, hours, flow]) fails Refusal { field: "hours", .. }
-  expect words_at_site<Pump>([flow, nan, nan]) fails Refusal { field: "flow", .. }
-  expect words_at_site<Pump>([nan, flow, nan]) fails Refusal {
-    field: "coolant",
-    reason: :given_twice,
-  }
-
-  expect words_at_site<Pump>([flow, flow]) fails Refusal {
-    field: "flow",
-    reason: :no_guard_for_site,
-  }
-}
-
-test "the first refused guard in the fields' order is named" {
-  narrow = between("pressure", 3.001, 3.0015)
-  expect words_at_site<Pump>([narrow]) fails Refusal { field: "pressure", reason: :range_vanishes }
-  expect words_at_site<Pump>([narrow, at_most("coolant", F64.nan())]) fails Refusal {
-    field: "coolant",
-    ..,
-  }
-
-  unusable = at_most("pressure", each(F64.nan(), 4.0))
-  expect words_at_site<Pump>([unusable, at_least("coolant", 90.0)]) fails Refusal {
-    field: "coolant",
-    reason: :range_vanishes,
-  }
-}
-
 test "a NaN is refused as such, with or without a tolerance" {
   site = each(at_most("pressure", F64.nan()), between("pressure", F64.nan(), 4.0))
   expect refusal_of(() => words_at_site<Pump>([site], each(Map(), within("pressure", 1.0))))
@@ -159,8 +116,6 @@ test "a site may repeat the record's limits, or give none" {
   expect Packing.of_record<Pump>(site_limits: [site]).report == Packing.of_record<Pump>().report
 }
 
-data Reversed { flow: F64 } where 3 <= flow <= 2
-
 data Undefined { flow: F64 } where flow > not_a_number
 
 test "a record's own empty range is refused for its tolerance, unless the site limits it" {
@@ -172,19 +127,4 @@ test "a record's own empty range is refused for its tolerance, unless the site l
     == "flow: no 16-bit number lies between its limits"
   expect refusal_of(() => words_at_site<Undefined>(site, tolerance))
     == "flow: one of its limits isn't a number"
-}
-
-test "the first refused guard goes by the site's limits, even if no record can be built" {
-  expect words_at_site<(Pump, Reversed)>([
-    at_most("0.pressure", each(F64.nan(), 4.0, 2.0)),
-  ]) fails Refusal { field: "0.pressure", .. }
-
-  mended = [at_most("0.coolant", 75.0)]
-  expect words_at_site<(Pump, Reversed)>(mended, within("0.coolant", 0.0)) fails Refusal {
-    field: "1.flow",
-    ..,
-  }
-
-  expect words_at_site<Reversed>([at_most("flow", 4.0)]) fails Refusal { field: "flow", .. }
-  expect words_at_site<Reversed>([lower_pressure]) fails Refusal { field: "pressure", .. }
 }

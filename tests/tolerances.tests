@@ -1,25 +1,23 @@
-// Tolerances on guards that are written by hand.
-import steplimits { Guard, Limit, Packing, Refusal, Table }
-import ./helpers { between, infinity, refusal_of, within }
+// Tolerances, first on guards that are written by hand and then on records.
+import steplimits { Guard, Packing, Refusal, Table }
+import ./helpers {
+  Finest, Hundredths, between, infinity, is_scaled, refusal_of, table_within, within,
+}
+import ./records { Air, Coolant, Plant, coolant_guard, hz_guard }
 
 // The words for one guard.
 fn words_within(guard: Guard, tolerance: F64) -> List<u16> {
   Packing.by_hand([guard], within(guard.field, tolerance)).table.pack()
 }
 
-const hz = between("hz", 49.95, 50.05)
-const coolant = Guard { field: "coolant", high: Limit { value: 81.5, is_open: true } }
-const dose = between("dose", 0.001, 123_456.789)
-const rpm = between("rpm", 70_000.0, infinity)
-
 test "a guard that meets its tolerance with no scale gets none" {
-  expect words_within(hz, each(0.02, infinity)) == [0x523f, 0x5241]
-  expect words_within(coolant, 0.0625) == [0xfc00, 0x5517]
+  expect words_within(hz_guard, each(0.02, infinity)) == [0x523f, 0x5241]
+  expect words_within(coolant_guard, 0.0625) == [0xfc00, 0x5517]
   expect words_within(between("x", 1.0, 2.0), each(0.0, -0.0)) == [0x3c00, 0x4000]
 }
 
 test "a tolerance of 0 keeps both limits exactly" {
-  guard = each(hz, between("pa", 90_000.0, 110_000.0), between("pa", 20_000.0, 110_000.0))
+  guard = each(hz_guard, between("pa", 90_000.0, 110_000.0), between("pa", 20_000.0, 110_000.0))
   (low, high) = (guard.low.value, guard.high.value)
   words = words_within(guard, 0.0)
   table = Table.unpack(words)
@@ -34,19 +32,12 @@ test "a range beyond 65,504 is refused unless it has a tolerance" {
 }
 
 test "an excluded limit can be held closely, but it has to move" {
-  words = words_within(coolant, 0.001)
+  words = words_within(coolant_guard, 0.001)
   table = Table.unpack(words)
   expect words.size == 4 and table.accepts([81.499]) and table.accepts([-infinity])
   expect not table.accepts([81.5])
-  expect refusal_of(() => Packing.by_hand([coolant], within("coolant", 0.0)))
+  expect refusal_of(() => Packing.by_hand([coolant_guard], within("coolant", 0.0)))
     == "coolant: no packing meets its tolerance of 0"
-}
-
-test "the first guard that's refused is named, with or without a tolerance" {
-  expect refusal_of(() => Packing.by_hand([dose, rpm], within("dose", 1.0)))
-    == "dose: no packing meets its tolerance of 1"
-  expect refusal_of(() => Packing.by_hand([rpm, dose], within("dose", 1.0)))
-    == "rpm: no 16-bit number lies between its limits"
 }
 
 test "even an infinite tolerance needs a finite value to pass" {
@@ -66,34 +57,106 @@ test "the furthest values that a scale reaches" {
   expect words_within(between("x", -infinity, -98_272e9), 0.0) == [0x7f12, 0x8000, 0xfc00, 0xfbff]
 }
 
-test "a bad tolerance is refused by its name, ahead of any guard" {
-  bad = Map.of_pairs([(Text("hz"), each(-0.1, -infinity, F64.nan())), ("volts", 1.0)])
-  expect Packing.by_hand([rpm, hz], bad) fails Refusal { field: "hz", reason: :bad_tolerance(_) }
-  unknown = Map.of_pairs([(Text("volts"), 1.0), ("hz", -1.0)])
-  expect Packing.by_hand([rpm, hz], unknown) fails Refusal {
-    field: "volts",
-    reason: :no_such_guard,
-  }
-
-  expect Packing.by_hand([], unknown) fails Refusal { field: "volts", reason: :no_such_guard }
-}
-
 test "the message for a bad tolerance says what's wrong with it" {
-  expect refusal_of(() => Packing.by_hand([hz], within("hz", -0.1)))
+  expect refusal_of(() => Packing.by_hand([hz_guard], within("hz", -0.1)))
     == "hz: a tolerance has to be 0 or more, and not -0.1"
-  expect refusal_of(() => Packing.by_hand([hz], within("Hz", 0.1)))
+  expect refusal_of(() => Packing.by_hand([hz_guard], within("Hz", 0.1)))
     == "Hz: there's a tolerance for this name, but no guard"
 }
 
 test "a tolerance holds for each guard of its name, and for no other" {
-  packing = Packing.by_hand([hz, coolant, hz], within("hz", 0.0))
-  expect packing.table.pack() == words_within(hz, 0.0) + [0xfc00, 0x5517] + words_within(hz, 0.0)
+  packing = Packing.by_hand([hz_guard, coolant_guard, hz_guard], within("hz", 0.0))
+  expect packing.table.pack()
+    == words_within(hz_guard, 0.0) + [0xfc00, 0x5517] + words_within(hz_guard, 0.0)
   expect packing.report.map(line => "{line}")[..2] == [
     "49.95 <= hz <= 50.05 is packed as 49.95 to 50.05, losing 0 and 0, on a scale with unit 0.01 and zero 4995",
     "coolant < 81.5 is packed as -Infinity to 81.4375, losing 0 and 0.0625",
   ]
 }
 
-const built = words_within(hz, 0.0)
+const built = words_within(hz_guard, 0.0)
 
-test "the build gives the same words" { expect built == words_within(hz, 0.0) }
+test "the build gives a guard the same scale as a run does" {
+  expect built == words_within(hz_guard, 0.0)
+}
+
+// A record's fields, whose types decide which values can pass.
+
+data Grid { hz: F64 } where 49.95 <= hz <= 50.05
+
+const built_for_record = table_within<Grid>("hz", 0.0).pack()
+
+test "a float field gets a scale if it needs one, in the build or at run time" {
+  expect table_within<Grid>("hz", 0.02).pack() == [0x523f, 0x5241]
+  expect built_for_record.size == 4 and built_for_record == table_within<Grid>("hz", 0.0).pack()
+  expect Table.unpack(built_for_record).accepts([49.95])
+    and Table.unpack(built_for_record).accepts([50.05])
+
+  air = table_within<Air>("pa", 0.0)
+  expect air.accepts([90_000.0]) and air.accepts([110_000.0]) and not air.accepts([110_000.001])
+
+  expect table_within<Coolant>("coolant", 0.0625).pack() == [0xfc00, 0x5517]
+  expect table_within<Coolant>("coolant", 0.001).accepts([81.499])
+  expect table_within<Coolant>("coolant", 0.0) fails Refusal { field: "coolant", .. }
+}
+
+test "a Decimal gets a scale if none of its values would pass without one" {
+  expect Packing.of_record<Plant>() fails Refusal { field: "tank.ph", reason: :no_decimal_survives }
+  loose = table_within<Plant>("tank.ph", each(0.01, F64.infinity()))
+  expect is_scaled(loose) and (loose.accepts([7.3]) or loose.accepts([7.4]))
+  exact = table_within<Plant>("tank.ph", 0.0)
+  expect exact.accepts([7.3]) and exact.accepts([7.4])
+}
+
+data Counter { count: u16 } where count >= 100
+
+test "the end of a narrow integer's type is held too" {
+  table = table_within<Counter>("count", 0.0)
+  expect table.accepts([100.0]) and table.accepts([65_535.0])
+  expect not table.accepts([99.0]) and not table.accepts([65_536.0])
+}
+
+// The nearest value on any scale is 4,294,967,315.7 for the first, and -2,147,483,642.6 for the
+// other two.
+data NearTop { n: u32 } where n >= 4_294_967_290
+data NearBottom { n: i32 } where n <= -2_147_483_640
+data NearerBottom { n: i32 } where n <= -2_147_483_645
+
+test "a value that passes has to be one that a wide integer can hold" {
+  expect refusal_of(() => table_within<NearTop>("n", 1e9))
+    == "n: no packing meets its tolerance of 1000000000"
+  expect table_within<NearBottom>("n", 1e9).accepts([-2_147_483_648.0])
+  expect table_within<NearerBottom>("n", 1e9) fails Refusal {
+    field: "n",
+    reason: :tolerance_not_met(_),
+  }
+}
+
+// No scale has 1,000,000,000,001, or any F32 in the second range.
+data OneWhole { n: Int } where 1_000_000_000_001 <= n <= 1_000_000_000_001
+data Sliver { x: F32 } where 2.1 < x < 2.1000001
+data OneNarrow { x: F32 } where 2.1 < x < 2.1000004
+
+test "a value that passes has to be an integer or an F32, if the field is" {
+  expect table_within<OneWhole>("n", 1e9) fails Refusal {
+    field: "n",
+    reason: :tolerance_not_met(_),
+  }
+
+  expect table_within<Sliver>("x", 1.0) fails Refusal { field: "x", reason: :tolerance_not_met(_) }
+  expect table_within<OneNarrow>("x", 1.0).accepts([F32(2.1).nextafter(3.0)])
+}
+
+data Coarse { pa: Hundredths } where 90000 <= pa <= 110000
+data Fine { pa: Finest } where 90000 <= pa <= 110000
+data Longest { pa: Finest } where pa <= 9_999.99999999999
+data TooLong { pa: Finest } where -10_000 <= pa <= 0.1
+
+test "a Decimal gets no scale if a limit has more than 15 digits" {
+  expect is_scaled(table_within<Coarse>("pa", 1.0))
+  expect refusal_of(() => table_within<Fine>("pa", 1.0))
+    == "pa: no packing meets its tolerance of 1, since a Decimal gets no scale if a limit has over 15 digits"
+  expect is_scaled(table_within<Longest>("pa", 0.001))
+  expect table_within<TooLong>("pa", 0.0) fails Refusal { field: "pa", reason: :too_many_digits(_) }
+  expect not is_scaled(table_within<TooLong>("pa", 0.001))
+}

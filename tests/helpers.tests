@@ -23,6 +23,11 @@ pub fn within(field: Text, tolerance: F64) -> Tolerances { Map.of_pairs([(field,
 
 pub fn table_of<R: Reading>() -> Table { Table.of(guards_of<R>()) }
 
+// Each guard's limits as they're stored.
+pub fn stored_limits(table: Table) -> List<(F64, F64)> {
+  table.ranges.map(range => (F64(range.low().to_f32()), F64(range.high().to_f32())))
+}
+
 // The table that a controller gets for a record that has one tolerance.
 pub fn table_within<R: Reading>(field: Text, tolerance: F64) -> Table {
   Table.unpack(Packing.of_record<R>(within(field, tolerance)).table.pack())

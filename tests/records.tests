@@ -37,6 +37,7 @@ pub type Overdrawn = Tenths where it < -70_000.5
 // Guards that are written by hand.
 pub const hz_guard = between("hz", 49.95, 50.05)
 pub const coolant_guard = Guard { field: "coolant", high: Limit { value: 81.5, is_open: true } }
+pub const runbook: List<Guard> = [coolant_guard, between("pressure", 2.1, 3.8)]
 pub const dose_guard = between("dose", 0.001, 123_456.789)
 pub const rpm_guard = between("rpm", 70_000.0, infinity)
 

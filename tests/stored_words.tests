@@ -1,5 +1,29 @@
-// Tables that have scales, as they're read from words.
-import steplimits { Scale, Table }
+// Writing a table as 16-bit words, and reading it back.
+import steplimits { Damaged, Scale, Table }
+import ./helpers { infinity, stored_limits }
+import ./records { runbook }
+
+test "the packed words, worked by hand" {
+  words: List<u16> = [0xfc00, 0x5517, 0x4034, 0x4399]
+  expect Table.of(runbook).pack() == words
+  expect stored_limits(Table.unpack(words)) == [(-infinity, 81.4375), (2.1015625, 3.798828125)]
+  expect Table.of([]).pack().is_empty() and Table.unpack([]).ranges.is_empty()
+}
+
+test "words that no table packs to are refused" {
+  expect Table.unpack([0, 0, 0]) fails :odd_size
+
+  // These are the wrong way round, a NaN on each side, and each infinity alone.
+  (low, high) = each((0x4000, 0x3c00), (0xffff, 0), (0, 0x7c01), (0x7c00, 0x7c00), (0xfc00, 0xfc00))
+  expect Table.unpack([0, 0, u16(low), u16(high)]) fails :empty_range(1)
+}
+
+test "the message for damaged words says where they are" {
+  expect "{Damaged.odd_size}" == "the table ends partway through a guard"
+  expect "{Damaged.empty_range(3)}" == "guard 3 of the table accepts no number"
+}
+
+// Tables that have scales.
 
 const mixed: List<u16> = [0x7f07, 0x1388, 0xc500, 0x4500, 0xfc00, 0x5517]
 

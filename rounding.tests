@@ -16,14 +16,14 @@ fn magnitudes() -> List<F64> {
   values + [F64.infinity()]
 }
 
-test "limits worked by hand" {
+test "limits round to the values that were worked out by hand" {
   expect down(81.5) == 81.5 and up(81.5) == 81.5
   expect down(81.5, is_open: true) == 81.4375 and up(81.5, is_open: true) == 81.5625
   expect up(2.1) == 2.1015625 and down(3.8) == 3.798828125
   expect down(-2.1) == -2.1015625 and up(-3.8) == -3.798828125
 }
 
-test "limits beyond the largest 16-bit number" {
+test "a limit beyond the largest 16-bit number rounds to that, or to an infinity" {
   infinity = F64.infinity()
   expect down(1e300) == 65_504.0 and up(1e300) == infinity
   expect up(-1e300) == -65_504.0 and down(-1e300) == -infinity
@@ -35,7 +35,7 @@ test "nothing obeys a NaN, or lies beyond an infinity" {
   expect down(-F64.infinity(), is_open: true) is none and up(F64.infinity(), is_open: true) is none
 }
 
-test "every gap between two 16-bit values, at its ends and inside" {
+test "a limit in any gap between two 16-bit values rounds to its safe end" {
   set_time_limit(120s)
   values = magnitudes()
   is_negative = each(false, true)
@@ -51,7 +51,7 @@ test "every gap between two 16-bit values, at its ends and inside" {
 }
 
 // The stride is odd, so this meets each exponent with many fractions.
-test "gaps between two values on a scale, at their ends and inside" {
+test "a limit in a gap between two values on a scale rounds to its safe end" {
   scale = Scale { power: each(-9, -2, 0, 1, 9), zero: each(-32_768, 0, 31, 32_767) }
   for rank in -top..top by 127 {
     (below, above) = (half_at(rank), half_at(rank + 1))

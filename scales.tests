@@ -1,4 +1,4 @@
-test "what a 16-bit number stands for, worked by hand" {
+test "16-bit numbers stand for the values that were worked out by hand" {
   hundredths = Scale { power: -2, zero: 5000 }
   expect value_on(hundredths, F16.from_f64(-5.0)) == 49.95
   expect value_on(hundredths, F16.from_f64(5.0)) == 50.05

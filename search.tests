@@ -116,7 +116,7 @@ test "a guard is never refused if some scale meets its tolerance" (seed: Int, po
 }
 
 // These are wider than any one scale, so only a zero from the middle is near enough to both ends.
-test "a range that's cut off at both ends" {
+test "a range that's cut off at both ends gets a zero from its middle" {
   guard = Guard { field: "x", low: Limit { value: -100_000e9 }, high: Limit { value: 120_000e9 } }
   number = Number { guard, kind: :f64 }
   expect number.scaled(44_496e9)?.scale() == Scale { power: 9, zero: 10_000 }

@@ -102,7 +102,7 @@ test "a record is refused for its first field that no value could pass, and only
 }
 
 // The stride is odd, so this meets each exponent with both signs, and many fractions.
-test "the Decimals next to a 16-bit number, for each number of places" {
+test "Decimals next to a 16-bit number are refused just if none could pass" {
   set_time_limit(120s)
   places = each(0..=max_places)
   for bits in 0..1 << 16 by 61 {

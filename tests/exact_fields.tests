@@ -1,7 +1,7 @@
 // Compares the limits that are collected from integer and Decimal fields with the types themselves.
 // `guards_of` only confirms a float's limits as it runs, so these tests are what checks the rest.
 import half { F16 }
-import steplimits { Limit, Reading, Refusal, Table, Unreadable, guards_of }
+import steplimits { Limit, Reading, Refusal, Table, guards_of }
 import ./helpers { Hundredths }
 
 // This is past the largest 16-bit number, and past both ends of each 16-bit integer.
@@ -117,7 +117,7 @@ type Repeated = Int where 1 < it and 3 < it and it < 20 and it <= 20
 type Summed = Int where idle_rpm / 3 <= it < margin + 100
 type Exactly = i16 where it == -7
 
-test "however an integer's limits are spelled" {
+test "an integer's limits are collected however they're spelled" {
   expect_agreement<Repeated>(n => Repeated.of(n) is not none)
   expect_agreement<Summed>(n => Summed.of(n) is not none)
   expect_agreement<Exactly>(n => Exactly.of(n) is not none)
@@ -127,7 +127,7 @@ pub type Open = Hundredths where -2.5 < it < 8.25
 type Closed = Hundredths where -2.5 <= it <= 8.25
 type WholeEnds = Hundredths where -3 < it < 600
 
-const neutral: Hundredths = 7.1
+pub const neutral: Hundredths = 7.1
 
 pub type Acid = Hundredths where it < neutral
 
@@ -180,12 +180,4 @@ test "a generic record's guard holds just the values that its field can, whateve
   expect_generic_agreement<u16>(least: 0)
   expect_generic_agreement<u32>(least: 0)
   expect_generic_agreement<u64>(least: 0)
-}
-
-const shifted = neutral - 6.6
-
-data Computed { ph: Hundredths } where ph < shifted
-
-test "a Decimal's limit that can't be relied on is refused" {
-  expect guards_of<Computed>() fails Unreadable { reason: :not_a_limit("ph < shifted"), .. }
 }

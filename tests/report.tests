@@ -18,7 +18,7 @@ test "a report gives each guard's limits before and after, and what they lost" {
   expect (pulses.low_loss, pulses.high_loss) == (0.0, 0.0)
 }
 
-test "each line prints" {
+test "a report line prints its guard, its packed limits and its losses" {
   expect Packing.of_record<Plant>().report[1..].map(line => "{line}") == [
     "20000 <= pa <= 110000 is packed as 20000 to 65504, losing 0 and 44496",
     "coolant < 81.5 is packed as -Infinity to 81.4375, losing 0 and 0.0625",

@@ -75,11 +75,14 @@ fn expect_held_on_each_type(site: Guard, slack: Slack) {
   expect_held<Whole>(site, slack, stride: 20)
 }
 
-test "both sets of limits hold, and other fields are left alone" (low: End?, high: End?) {
+test "a site's and a record's limits hold, and other fields are left alone" (
+  low: End?,
+  high: End?,
+) {
   expect_held_on_each_type(site_between(low, high), each(Slack.all))
 }
 
-test "a narrow range leaves a value of the field, or is refused" (
+test "a site's narrow range leaves a value of the field, or is refused" (
   low: End,
   width: Width,
   is_open: Bool,
@@ -88,7 +91,11 @@ test "a narrow range leaves a value of the field, or is refused" (
   expect_held_on_each_type(site_between(low, high), each(Slack.all))
 }
 
-test "an F64 is packed as the same guard would be by hand" (low: End, high: End, slack: Slack) {
+test "a site's limits on an F64 are packed as they would be by hand" (
+  low: End,
+  high: End,
+  slack: Slack,
+) {
   site = site_between(low, high)
   tolerances = tolerances_for(slack)
   tuned = ("{Packing.of_record<(Bool, Wide)>(tolerances, [site]).report}") catch e { "{e}" }

@@ -99,7 +99,7 @@ pub fn expect_looser_only_if_it_passes_more<R: Reading>(
   }
 }
 
-test "a limit is looser just if it passes an F32 that the record rejects" {
+test "a site's limit is looser just if it passes an F32 that the record rejects" {
   (eighths, is_open, is_upper) = (each(-20..=20), each(false, true), each(false, true))
   expect_looser_only_if_it_passes_more<Written>(eighths, is_open, is_upper)
   expect_looser_only_if_it_passes_more<WrittenOpen>(eighths, is_open, is_upper)
@@ -114,4 +114,40 @@ test "a limit beyond every finite F32 passes no more than the largest does" {
   beyond = each(closed(1e300), open(1e300), open(F64.infinity()))
   expect packed_at_site<Finite>(Limit { ..beyond, value: -beyond.value }, beyond).report
     == Packing.of_record<Finite>().report
+}
+
+// As F32s, 2.2 is a little more and 3.8 a little less.
+data Inward { x: F32 } where 2.2 <= x < 3.8
+
+// And these are each a little further out.
+data Outward { x: F32 } where 2.1 <= x < 3.7
+
+test "an F32's limits can be repeated, and the stricter of each pair is kept" {
+  inward = packed_at_site<Inward>(closed(2.2), open(3.8)).report[0].guard
+  expect (inward.low, inward.high) == (closed(F64(F32(2.2))), open(F64(F32(3.8))))
+  outward = packed_at_site<Outward>(closed(2.1), open(3.7)).report[0].guard
+  expect (outward.low, outward.high) == (closed(2.1), open(3.7))
+}
+
+test "an F32's limit can't be loosened by even one of its values" {
+  (low, high) = each(
+    (closed(F64(F32(2.2).nextafter(0.0))), open(3.8)),
+    (closed(2.2), closed(3.8)),
+    (closed(2.2), open(1e300)),
+  )
+  expect packed_at_site<Inward>(low, high) fails Refusal { reason: :looser_than_record(_), .. }
+}
+
+data Fraction { x: F32 } where 0 < x < 1
+
+test "a tighter limit isn't refused for rounding to an F32's excluded one" {
+  guard = packed_at_site<Fraction>(closed(1e-50), closed(0.999999999)).report[0].guard
+  expect (guard.low, guard.high) == (closed(1e-50), closed(0.999999999))
+}
+
+test "a site's limits have to hold an F32, even if a scale holds them" {
+  expect packed_at_site<Inward>(closed(2.3), closed(2.3), 0.0) fails Refusal {
+    reason: :range_vanishes,
+    ..,
+  }
 }

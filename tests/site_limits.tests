@@ -55,7 +55,7 @@ test "a site's limits can meet a tolerance that the record's can't" {
   expect words_at_site<Pump>([at_most("coolant", 75.0)], exact) == [0xfc00, 0x54b0, 0x4034, 0x4399]
 }
 
-test "limits that cross are refused as they are with no tolerance" {
+test "a site's limits that cross are refused as they are with no tolerance" {
   expect refusal_of(() => words_at_site<Pump>([at_least("pressure", 4.0)], within("pressure", 1.0)))
     == "pressure: no 16-bit number lies between its limits"
 }
@@ -67,7 +67,7 @@ test "a site's limits that hold none of a Decimal's values are refused as with n
     == "ph: no value of its Decimal type lies between its limits"
 }
 
-test "limits that hold a value are still packed or refused by their tolerance" {
+test "a site's limits that hold a value are packed or refused by their tolerance" {
   expect words_at_site<Pump>([between("pressure", 3.001, 3.0015)], within("pressure", 1.0)).size
     == 6
   below = Guard { field: "pressure", high: Limit { value: 3.5, is_open: true } }
@@ -85,7 +85,7 @@ test "site limits need a guard's full name" {
   ])) == "{field}: there are site limits for this name, but no guard"
 }
 
-test "a NaN is refused as such, with or without a tolerance" {
+test "a site's NaN is refused as such, with or without a tolerance" {
   site = each(at_most("pressure", F64.nan()), between("pressure", F64.nan(), 4.0))
   expect refusal_of(() => words_at_site<Pump>([site], each(Map(), within("pressure", 1.0))))
     == "pressure: one of its limits isn't a number"

@@ -1,4 +1,4 @@
-// A site's limits are F64s, and these fields aren't.
+// A site's limits on an integer or a Decimal, which can't hold every F64.
 import steplimits { Packing, Refusal }
 import ./helpers { Finest, Tenths, closed, infinity, open, packed_at_site, refusal_of }
 
@@ -26,7 +26,7 @@ test "an integer's excluded limit can be repeated, but not loosened" {
   }
 }
 
-test "limits that hold no integer are refused" {
+test "a site's limits that hold no integer are refused" {
   (low, high) =
     each((closed(2.25), closed(2.75)), (open(2.0), open(3.0)), (open(99.0), open(100.0)))
   expect refusal_of(() => packed_at_site<Count>(low, high, each(none, infinity)))
@@ -47,42 +47,6 @@ test "a narrow integer's type is one of the record's limits" {
 test "an excluded limit that has no integer just below it stays excluded" {
   high = open(each(1e18, infinity))
   expect packed_at_site<Wide>(high: high).report[0].guard.high == high
-}
-
-// As F32s, 2.2 is a little more and 3.8 a little less.
-data Inward { x: F32 } where 2.2 <= x < 3.8
-
-// And these are each a little further out.
-data Outward { x: F32 } where 2.1 <= x < 3.7
-
-test "an F32's limits can be repeated, and the stricter of each pair is kept" {
-  inward = packed_at_site<Inward>(closed(2.2), open(3.8)).report[0].guard
-  expect (inward.low, inward.high) == (closed(F64(F32(2.2))), open(F64(F32(3.8))))
-  outward = packed_at_site<Outward>(closed(2.1), open(3.7)).report[0].guard
-  expect (outward.low, outward.high) == (closed(2.1), open(3.7))
-}
-
-test "an F32's limit can't be loosened by even one of its values" {
-  (low, high) = each(
-    (closed(F64(F32(2.2).nextafter(0.0))), open(3.8)),
-    (closed(2.2), closed(3.8)),
-    (closed(2.2), open(1e300)),
-  )
-  expect packed_at_site<Inward>(low, high) fails Refusal { reason: :looser_than_record(_), .. }
-}
-
-data Fraction { x: F32 } where 0 < x < 1
-
-test "a tighter limit isn't refused for rounding to an F32's excluded one" {
-  guard = packed_at_site<Fraction>(closed(1e-50), closed(0.999999999)).report[0].guard
-  expect (guard.low, guard.high) == (closed(1e-50), closed(0.999999999))
-}
-
-test "a site's limits have to hold an F32, even if a scale holds them" {
-  expect packed_at_site<Inward>(closed(2.3), closed(2.3), 0.0) fails Refusal {
-    reason: :range_vanishes,
-    ..,
-  }
 }
 
 data Ph { x: Tenths } where 6 <= x <= 8
@@ -113,7 +77,7 @@ test "limits with more places than a Decimal are blamed only if they hold none o
 
 data Fine { x: Finest } where 0 <= x <= 110000
 
-test "a Decimal's 15 digits are counted in the limits that it now has" {
+test "a Decimal's 15 digits are counted in the limits that the site leaves it" {
   expect packed_at_site<Fine>(tolerance: 0.0) fails Refusal { reason: :too_many_digits(_), .. }
   expect packed_at_site<Fine>(high: closed(50.05), tolerance: 0.0).report[0].greatest == 50.05
 }

@@ -3,7 +3,7 @@ import steplimits { Damaged, Scale, Table }
 import ./helpers { infinity, stored_limits }
 import ./records { runbook }
 
-test "the packed words, worked by hand" {
+test "a table packs to the words that were worked out by hand" {
   words: List<u16> = [0xfc00, 0x5517, 0x4034, 0x4399]
   expect Table.of(runbook).pack() == words
   expect stored_limits(Table.unpack(words)) == [(-infinity, 81.4375), (2.1015625, 3.798828125)]
@@ -38,11 +38,11 @@ test "a scale is two words ahead of its guard's limits" {
   expect table.pack() == mixed
 }
 
-test "a zero is in two's complement" {
+test "a scale's zero is in two's complement" {
   expect ends(Table.unpack([0x7f08, 0xf830, 0x0000, 0x7c00])) == [(-200.0, F64.infinity())]
 }
 
-test "the first and last units, and a zero that looks like one" {
+test "the first and last units unpack, and so does a zero that looks like a unit" {
   table = Table.unpack([0x7f00, 0x7f00, 0x0000, 0x3c00, 0x7f12, 0x8000, 0x0000, 0x3c00])
   expect ends(table) == [(32_512e-9, 32_513e-9), (-32_768e9, -32_767e9)]
 }
@@ -75,7 +75,7 @@ test "a word just outside the units is damage" {
 }
 
 // Tries tables on both sides of the size at which one with no scales is checked by vectors.
-test "one scale counts wherever it is" {
+test "a table's only scale is applied wherever it is" {
   for size in 1..=20 {
     for at in 0..size {
       var words = List<u16>(), reading = List.filled(size, 1.0)

@@ -52,7 +52,7 @@ test "even an infinite tolerance needs a finite value to pass" {
   expect words_within(guard, infinity) fails Refusal { field: "x", reason: :tolerance_not_met(_) }
 }
 
-test "the furthest values that a scale reaches" {
+test "a scale reaches as far as 98,271e9 and -98,272e9" {
   expect words_within(between("x", 98_271e9, infinity), 0.0) == [0x7f12, 0x7fff, 0x7bff, 0x7c00]
   expect words_within(between("x", -infinity, -98_272e9), 0.0) == [0x7f12, 0x8000, 0xfc00, 0xfbff]
 }
@@ -110,7 +110,7 @@ test "a Decimal gets a scale if none of its values would pass without one" {
 
 data Counter { count: u16 } where count >= 100
 
-test "the end of a narrow integer's type is held too" {
+test "a tolerance also holds the end of a narrow integer's type" {
   table = table_within<Counter>("count", 0.0)
   expect table.accepts([100.0]) and table.accepts([65_535.0])
   expect not table.accepts([99.0]) and not table.accepts([65_536.0])

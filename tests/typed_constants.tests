@@ -259,7 +259,7 @@ test "a constant whose text would round a step too far is refused" {
   expect guards_of<NotLowEnough>() fails Unreadable { field: "b", reason: :misread }
 }
 
-test "a misread constant is refused with a tolerance or a site's limit too" {
+test "a misread constant is refused even with a tolerance or a site's limit" {
   expect table_within<Misleading>("b", 0.001) fails Unreadable { field: "b", reason: :misread }
   expect words_at_site<Misleading>([at_most("b", 0.25)]) fails Unreadable {
     field: "b",

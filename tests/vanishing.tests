@@ -2,7 +2,7 @@
 import steplimits { Guard, Limit, Reading, Refusal, Table, guards_of }
 import ./exact_fields { Acid, Open }
 import ./helpers { Finest, Hundredths, Tenths, rounded, table_of }
-import ./records { Blood }
+import ./records { Blood, Trickle }
 
 data Tight { coolant: F64, flow: F64 } where coolant < 81.5, 2.1 <= flow <= 2.101
 
@@ -16,6 +16,7 @@ data HalfOpen { ph: Tenths } where 7.4 <= ph < 7.5
 data Body { kelvin: Tenths } where 309.7 <= kelvin <= 309.9
 
 test "a Decimal's guard is refused if rounding leaves none of its values" {
+  expect guards_of<Trickle>() fails Refusal { field: "flow", reason: :no_decimal_survives }
   expect table_of<Blood>() fails Refusal { field: "ph", reason: :no_decimal_survives }
   expect table_of<Negative>() fails Refusal { field: "ph", reason: :no_decimal_survives }
   expect table_of<Supply>() fails Refusal { field: "volts", reason: :no_decimal_survives }
@@ -27,7 +28,7 @@ data Inside { ph: Tenths } where 7.2 <= ph <= 7.4
 data OnLimit { ph: Tenths } where 7.4 <= ph <= 7.5
 data Air { mbar: Tenths } where 1013.1 <= mbar <= 1013.9
 
-test "one surviving value is enough, even on a rounded limit" {
+test "one surviving Decimal is enough, even on a rounded limit" {
   expect table_of<Inside>().pack() == [0x4734, 0x4766] and table_of<Inside>().accepts([7.3])
   expect table_of<OnLimit>().pack() == [0x4767, 0x4780] and table_of<OnLimit>().accepts([7.5])
   expect table_of<Air>().pack() == [0x63eb, 0x63eb] and table_of<Air>().accepts([1013.5])

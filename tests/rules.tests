@@ -1,253 +1,0 @@
-import half { F16 }
-import steplimits { Guard, Limit, Refusal, Table, Unreadable, UnreadableReason, guards_of }
-import ./claimed { Claimed }
-import ./helpers { Tenths, expect_same_with_a_report, rounded }
-import ./lent { Lent, Withheld }
-import ./records { Cooling, Frigid, NarrowSliver, Trickle }
-import ./typed_constants { Mixed }
-
-test "limited fields are collected in the record's order" {
-  coolant = Guard { field: "coolant", high: Limit { value: 81.5, is_open: true } }
-  pressure = Guard { field: "pressure", low: Limit { value: 2.1 }, high: Limit { value: 3.8 } }
-  expect guards_of<Cooling>() == [coolant, pressure]
-}
-
-data Layered { a: F64, b: F64, c: F64 }
-  where a <= 2,
-    a < 2,
-    a <= 9,
-    a > 1,
-    a >= 1,
-    a >= 0,
-    b < 2,
-    b <= 2,
-    b >= 1,
-    b > 1,
-    c <= 9,
-    c <= 2,
-    c >= 0,
-    c >= 1
-
-test "the strictest rule on each side wins" {
-  expect rounded<Layered>()
-    == ["a 1.0009765625 1.9990234375", "b 1.0009765625 1.9990234375", "c 1 2"]
-}
-
-const trip_point = 2.50
-const unlimited = 1e308 * 10.0
-
-data Spelled { a: F64, b: F64, c: F64, d: F64, e: F64 }
-  where -1_000.5 <= a <= 1E+2,
-    0x10 >= b and b >= -125e-3,
-    -trip_point <= c <= trip_point,
-    d == 1.5,
-    e < unlimited
-
-test "however a limit is spelled" {
-  expect rounded<Spelled>()
-    == ["a -1000.5 100", "b -0.125 16", "c -2.5 2.5", "d 1.5 1.5", "e -Infinity 65504"]
-}
-
-data Counts { duty: u8, trim: i8, raw: u16, tilt: i16, pulses: u32, rpm: Int, total: u64 }
-  where duty <= 100,
-    trim > 0,
-    raw >= 1,
-    tilt < 0,
-    pulses < 10,
-    rpm > 2048,
-    total <= 18_446_744_073_709_551_614
-
-test "whole numbers" {
-  expect rounded<Counts>() == [
-    "duty 0 100", "trim 1 127", "raw 1 65504", "tilt -32768 -1", "pulses 0 9", "rpm 2050 Infinity",
-    "total 0 65504",
-  ]
-}
-
-data Flows<N: Number> { inflow: N } where inflow > 0
-data Drains<N: Number> { outflow: N } where outflow < 0
-
-test "whole numbers in a generic record" {
-  expect rounded<Flows<Int>>() == ["inflow 1 Infinity"]
-  expect rounded<Drains<Int>>() == ["outflow -Infinity -1"]
-}
-
-// As an F32, the first number is 0.5, and so is the second.
-data Narrow { below: F32, up_to: F32 } where below < 0.50000001, up_to <= 0.499999999
-data Wide { below: F64, up_to: F64 } where below < 0.50000001, up_to <= 0.499999999
-
-test "a literal means what it does in its field's type" {
-  expect rounded<Narrow>() == ["below -Infinity 0.499755859375", "up_to -Infinity 0.5"]
-  expect rounded<Wide>() == ["below -Infinity 0.5", "up_to -Infinity 0.499755859375"]
-}
-
-data Related { inlet: F64, outlet: F64 } where inlet > 0, inlet < outlet
-data Notched { speed: F64 } where speed < 5 or speed > 7
-
-test "a rule that isn't a plain limit is refused" {
-  expect guards_of<Related>() fails Unreadable { field: "", reason: :not_a_limit("inlet < outlet") }
-  expect guards_of<Notched>() fails Unreadable {
-    reason: :not_a_limit("speed < 5 or speed > 7"),
-    ..,
-  }
-
-  problem = Unreadable { field: "", reason: :not_a_limit("inlet < outlet") }
-  expect "{problem}" == "`inlet < outlet` isn't a plain limit on one number"
-}
-
-test "a claim is refused, since it doesn't give its range" {
-  expect guards_of<Claimed>() fails Unreadable { reason: :not_a_limit("@level < 3.0"), .. }
-}
-
-type Celsius = F64 where it > -273.15
-type Hot = Celsius where it >= 50
-type Bar = distinct F32 where it <= 3.8
-data Pump { pressure: Bar, oil: Celsius } where oil < 120
-data Plant { coolant: Hot, pump: Pump, spare: Box<Bar>, pair: (F64, Hot) } where coolant < 81.5
-
-test "limits are gathered from fields' types and inner records" {
-  expect rounded<Plant>() == [
-    "coolant 50 81.4375",
-    "pump.pressure -Infinity 3.798828125",
-    "pump.oil -273 119.9375",
-    "spare -Infinity 3.798828125",
-    "pair.1 50 Infinity",
-  ]
-}
-
-test "an inner field is refused by its whole path" {
-  expect guards_of<(Pump, Related)>() fails Unreadable { field: "1", reason: :not_a_limit(_) }
-}
-
-type Mode = idle | running
-
-data Logged {
-  at: Moment,
-  took: Duration,
-  by: Text,
-  mode: Mode,
-  is_manual: Bool,
-  humidity: F64?,
-  tags: List<Text>,
-  level: F64,
-} where level >= 0
-
-test "fields with no rules are passed over" { expect rounded<Logged>() == ["level 0 Infinity"] }
-
-data Named { name: Text } where name.size < 10
-data Timed { took: Duration } where took < 5s
-data Maybe { oil: Celsius? }
-data Series { pumps: List<Pump> }
-data Chain { level: F64, rest: List<Chain> }
-
-test "no rule is left out silently" {
-  expect guards_of<Named>() fails Unreadable { field: "name", reason: :not_a_limit(_) }
-  expect guards_of<Timed>() fails Unreadable { field: "took", reason: :not_a_limit(_) }
-  expect guards_of<Maybe>() fails Unreadable { field: "oil", reason: :not_one_value }
-  expect guards_of<Series>() fails Unreadable { field: "pumps.pressure", reason: :not_one_value }
-  expect guards_of<Chain>() fails Unreadable { reason: :holds_itself, .. }
-}
-
-type Banded = Int where it > 1, it < 9
-
-test "each of a type's rules counts" { expect rounded<(Banded, Bool)>() == ["0 2 8"] }
-
-type Label = Text where it.size < 10
-type Busy = Mode where it != :idle
-type Few = List<F64> where it.size < 3
-
-test "a rule on a type that holds no number is refused" {
-  expect guards_of<(F64, Label)>() fails Unreadable { field: "1", reason: :not_a_limit(_) }
-  expect guards_of<(F64, Busy)>() fails Unreadable { reason: :not_a_limit("it != :idle"), .. }
-  expect guards_of<(F64, Few)>() fails Unreadable { field: "1", reason: :not_a_limit(_) }
-}
-
-test "a rule is found anywhere inside a list or an optional" {
-  expect guards_of<List<(F64, Hot)>>() fails Unreadable { field: "1", reason: :not_one_value }
-  expect guards_of<List<Hot?>>() fails Unreadable { reason: :not_one_value, .. }
-  expect guards_of<List<Related>>() fails Unreadable { reason: :not_a_limit("inlet < outlet"), .. }
-}
-
-// Integers aren't confirmed at run time, so nothing else would notice if half of one were read.
-data Gapped { n: Int } where n > 1 and n < 9 and n != 4
-data Joined { n: Int, m: Int } where n > 1 and m < 9
-data Negated { n: Int } where -n < 4
-data Reaching { counts: Counts } where counts.duty < 50
-type Derated = Counts where it.duty < 50
-
-test "a rule that only looks like a limit is refused" {
-  expect guards_of<Gapped>() fails Unreadable { reason: :not_a_limit(_), .. }
-  expect guards_of<Joined>() fails Unreadable { reason: :not_a_limit(_), .. }
-  expect guards_of<Negated>() fails Unreadable { reason: :not_a_limit(_), .. }
-  expect guards_of<Reaching>() fails Unreadable { reason: :not_a_limit(_), .. }
-  expect guards_of<Derated>() fails Unreadable { reason: :not_a_limit(_), .. }
-}
-
-test "each reason's message names the field" {
-  reason = each(
-    UnreadableReason.not_a_limit("oil != 3"),
-    :not_one_value,
-    :holds_itself,
-    :too_many_places,
-    :misread,
-    :skipped,
-  )
-  expect "{Unreadable { field: "pump.oil", reason }}".starts_with("pump.oil: ")
-}
-
-test "the rules on private fields and their private types are collected" {
-  expect rounded<Lent>() == ["coolant -Infinity 81.4375", "flow 2 Infinity"]
-}
-
-test "a skipped field is refused, since its type's rules can't be seen" {
-  expect guards_of<Withheld>() fails Unreadable { field: "coolant", reason: :skipped }
-  expect guards_of<(Pump, Withheld?)>() fails Unreadable { field: "1.coolant", reason: :skipped }
-}
-
-type Nest = distinct List<Nest>
-data Roost { nest: Nest }
-
-test "a distinct type that holds itself is refused too" {
-  expect guards_of<Roost>() fails Unreadable { field: "nest", reason: :holds_itself }
-}
-
-data Vast { n: Int } where n > -1_000_000_000_000_000_000
-
-test "a whole limit that no F64 holds exactly" { expect rounded<Vast>() == ["n -65504 Infinity"] }
-
-type Ph = Decimal(2) where 6.5 < it < 8.25
-type Fine = Decimal(11)
-type TooFine = Decimal(12)
-
-data Water { ph: Ph, flow: Tenths, spare: Tenths, dose: Fine, drift: Tenths, trace: TooFine }
-  where 2.1 <= flow < 2.3, dose <= 0.49999999999, drift > -900_000_000_000_000_000.1
-
-data Assay { trace: TooFine } where trace < 1
-
-test "Decimals" {
-  expect rounded<Water>() == [
-    "ph 6.50390625 8.2421875",
-    "flow 2.1015625 2.298828125",
-    "dose -Infinity 0.499755859375",
-    "drift -65504 Infinity",
-  ]
-  expect guards_of<Trickle>() fails Refusal { field: "flow", reason: :no_decimal_survives }
-  expect guards_of<Assay>() fails Unreadable { field: "trace", reason: :too_many_places }
-}
-
-type Vacuum = F32 where -0.3 < it < 1e-6
-
-test "the table and the type agree on every 16-bit value" {
-  table = Table.of(guards_of<(Vacuum, Hot)>())
-  for bits in 0..1 << 16 {
-    x = F16.from_bits(u16(bits)).to_f32()
-    expect table.accepts([x, 60.0]) == (Vacuum.of(x) is not none)
-    expect table.accepts([0.0, x]) == (Hot.of(x) is not none)
-  }
-}
-
-test "a record gets the same words or the same refusal with a report" {
-  expect_same_with_a_report<(Layered, Spelled, Counts, Narrow, Wide, Mixed, Plant, Water, Vast)>()
-  expect_same_with_a_report<Related>()
-  expect_same_with_a_report<(NarrowSliver, Frigid, Trickle)>()
-}

@@ -1,7 +1,7 @@
 // Collecting guards from a record's rules.
 import half { F16 }
 import steplimits { Guard, Limit, Table, guards_of }
-import ./helpers { Tenths, expect_same_with_a_report, rounded }
+import ./helpers { Tenths, expect_same_with_a_report, rounded, table_of }
 import ./lent { Lent }
 import ./records { Cooling, Frigid, NarrowSliver, Trickle }
 import ./typed_constants { Mixed }
@@ -62,6 +62,16 @@ test "each type of integer gets closed limits" {
     "duty 0 100", "trim 1 127", "raw 1 65504", "tilt -32768 -1", "pulses 0 9", "rpm 2050 Infinity",
     "total 0 65504",
   ]
+}
+
+data Batch { count: Size, level: F64 } where level <= 2
+
+test "a Size gets a guard with no rule of the record's" {
+  table = table_of<Batch>()
+  expect table.pack() == [0x0000, 0x7bff, 0xfc00, 0x4000]
+  expect table.check([3.0, 1.0]) == :accepted
+  expect table.check([70_000.0, 1.0]) == :outside(0)
+  expect table.check([1.0]) == :wrong_size
 }
 
 data Flows<N: Number> { inflow: N } where inflow > 0

@@ -126,6 +126,18 @@ test "with site limits, the first refused guard in the fields' order is named" {
   }
 }
 
+data Mixture { ph: Tenths, n: u8, x: F64 } where 7 <= ph <= 8, n <= 100, 0 <= x <= 1
+
+test "a site's faults of different kinds are refused in the fields' order" {
+  (x, n, ph) = (at_most("x", 2.0), between("n", 2.25, 2.75), between("ph", 7.3, 7.4))
+  expect refusal_of(() => words_at_site<Mixture>([x, n, ph]))
+    == "ph: rounding leaves none of the field's values"
+  expect refusal_of(() => words_at_site<Mixture>([x, n, ph], within("ph", 0.0)))
+    == "n: no integer lies between its limits"
+  expect refusal_of(() => words_at_site<Mixture>([x, ph], within("ph", 0.0)))
+    == "x: a site's limit can't be looser than the record's 0 <= x <= 1"
+}
+
 test "the first refused guard goes by the site's limits, even if no record can be built" {
   expect words_at_site<(Pump, Reversed)>([
     at_most("0.pressure", each(F64.nan(), 4.0, 2.0)),

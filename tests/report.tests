@@ -1,5 +1,6 @@
 // The report on a table that's made with no tolerances.
 import steplimits { Guard, Limit, Packing, Table, guards_of }
+import ./helpers { infinity }
 
 data Plant { hz: F64, pa: F64, coolant: F64, pulses: u32 }
   where 49.95 <= hz <= 50.05, 20000 <= pa <= 110000, coolant < 81.5, pulses < 10
@@ -29,6 +30,15 @@ test "a report line prints its guard, its packed limits and its losses" {
 test "excluding an infinity is a limit, and all of its range is lost" {
   finite = Guard { field: "x", high: Limit { value: F64.infinity(), is_open: true } }
   expect Packing.by_hand([finite]).report[0].high_loss == F64.infinity()
+}
+
+data Tally { n: Int } where n <= 100_000
+
+test "an integer's limit beyond 65,504 is cut to that, and the report gives the loss" {
+  Packing { table, report } = Packing.of_record<Tally>()
+  expect table.pack() == [0xfc00, 0x7bff]
+  expect (report[0].low_loss, report[0].high_loss) == (0.0, 34_496.0)
+  expect [2.5, -infinity, 65_504.0].all(n => table.accepts([n])) and not table.accepts([70_000.0])
 }
 
 test "asking for a report changes no word and no refusal" (guards: List<Guard>) {

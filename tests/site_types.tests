@@ -1,6 +1,6 @@
 // A site's limits on an integer or a Decimal, which can't hold every F64.
-import steplimits { Packing, Refusal }
-import ./helpers { Finest, Tenths, closed, infinity, open, packed_at_site, refusal_of }
+import steplimits { Guard, Packing, Refusal }
+import ./helpers { Finest, Tenths, closed, infinity, open, packed_at_site, refusal_of, within }
 
 data Count { x: Int } where -100 < x < 100
 data EditedCount { x: Int } where -3 < x < 10
@@ -31,6 +31,20 @@ test "a site's limits that hold no integer are refused" {
     each((closed(2.25), closed(2.75)), (open(2.0), open(3.0)), (open(99.0), open(100.0)))
   expect refusal_of(() => packed_at_site<Count>(low, high, each(none, infinity)))
     == "x: no integer lies between its limits"
+}
+
+data Pulses { n: u32 } where n >= 5
+
+test "a site's limit on an integer moves in before it's held to a tolerance or rounded" {
+  site = [Guard { field: "n", high: open(70_000.5) }]
+  exact = Packing.of_record<Pulses>(within("n", 0.0), site)
+  expect "{exact.report[0].guard}" == "5 <= n <= 70000"
+  expect exact.table.pack() == [0x7f0a, 0x0004, 0xc300, 0x6ed5]
+  expect exact.table.accepts([5.0]) and exact.table.accepts([70_000.0])
+  expect not exact.table.accepts([4.0]) and not exact.table.accepts([70_001.0])
+
+  plain = Packing.of_record<Pulses>(site_limits: site)
+  expect plain.table.pack() == [0x4500, 0x7bff] and plain.report[0].high_loss == 4496.0
 }
 
 data Duty { x: u8 } where x >= 5

@@ -1,7 +1,7 @@
 // Tolerances, first on guards that are written by hand and then on records.
 import steplimits { Guard, Packing, Refusal, Table }
 import ./helpers {
-  Finest, Hundredths, between, infinity, is_scaled, refusal_of, table_within, within,
+  Finest, Hundredths, Tenths, between, infinity, is_scaled, refusal_of, table_within, within,
 }
 import ./records { Air, Coolant, Plant, coolant_guard, hz_guard }
 
@@ -106,6 +106,31 @@ test "a Decimal gets a scale if none of its values would pass without one" {
   expect is_scaled(loose) and (loose.accepts([7.3]) or loose.accepts([7.4]))
   exact = table_within<Plant>("tank.ph", 0.0)
   expect exact.accepts([7.3]) and exact.accepts([7.4])
+}
+
+data Brine { ph: Tenths } where 7.3 <= ph <= 7.5
+
+test "a Decimal can lose a whole step within a smaller tolerance" {
+  loose = table_within<Brine>("ph", 0.001)
+  expect loose.pack() == [0x474d, 0x4780]
+  expect not loose.accepts([7.3]) and loose.accepts([7.4]) and loose.accepts([7.5])
+
+  exact = table_within<Brine>("ph", 0.0)
+  expect exact.pack() == [0x7f06, 0x1c84, 0x0000, 0x5a40]
+  expect [7.3, 7.4, 7.5].all(ph => exact.accepts([ph]))
+}
+
+data NarrowGrid { hz: F32 } where 49.95 <= hz <= 50.05
+
+test "a tolerance on an F32 is measured from the F32s nearest to its limits" {
+  expect table_within<NarrowGrid>("hz", 0.0) fails Refusal {
+    field: "hz",
+    reason: :tolerance_not_met(_),
+  }
+
+  table = table_within<NarrowGrid>("hz", 0.0001)
+  expect table.pack() == [0x7f07, 0x1384, 0xbbff, 0x487f] and table.accepts([50.0])
+  expect not table.accepts([F32(49.95)]) and not table.accepts([F32(50.05)])
 }
 
 data Counter { count: u16 } where count >= 100

@@ -2,7 +2,7 @@
 // text, which isn't quite the limit that the record has.
 import steplimits { Packing, Reading, Refusal, Table, Unreadable, guards_of }
 import ./helpers {
-  at_most, between, closed, expect_same_with_a_report, infinity, is_scaled, not_a_number,
+  Tenths, at_most, between, closed, expect_same_with_a_report, infinity, is_scaled, not_a_number,
   packed_at_site, refusal_of, rounded, table_within, within, words_at_site,
 }
 import ./records {
@@ -220,6 +220,16 @@ test "a site may repeat a limit that's an F64 constant" {
   }
 }
 
+data Station { p: F32, n: i16, ph: Tenths, x: F64 }
+  where 2 < p < top, n > 0, 6.5 <= ph < 8.2, x < 81.5
+
+test "giving a record's collected guards back as site limits changes nothing" {
+  own = Packing.of_record<Station>()
+  expect own.table.pack() == [0x4001, 0x4366, 0x3c00, 0x77ff, 0x4680, 0x4819, 0xfc00, 0x5517]
+  repeated = Packing.of_record<Station>(site_limits: guards_of<Station>())
+  expect repeated.table.pack() == own.table.pack() and repeated.report == own.report
+}
+
 data Named { x: F32 } where -most <= x <= top
 data NamedOpen { x: F32 } where -most < x < top
 data Swapped { x: F32 } where -top <= x < most
@@ -282,6 +292,18 @@ test "an == that vanishes only by its constant's text is refused, but not for it
   expect refusal_of(() => table_within<Half>("x", 1.0))
     == "x: its limits can't be read exactly, so write them out as numbers"
   expect guards_of<Half>() fails Refusal { field: "x", reason: :range_vanishes }
+}
+
+// As an F32, this is 3.
+const under_three: F32 = 2.99999999
+
+data AboveThree { x: F64 } where under_three < x <= 4
+
+test "a misread constant is always refused by name, though it may be for its tolerance" {
+  expect Packing.of_record<AboveThree>() fails Unreadable { field: "x", reason: :misread }
+  expect table_within<AboveThree>("x", 1.0) fails Unreadable { field: "x", reason: :misread }
+  expect refusal_of(() => table_within<AboveThree>("x", 0.0))
+    == "x: no packing meets its tolerance of 0"
 }
 
 data Step { level: F32, flow: F64 } where level < difference, 2.1 <= flow <= 2.101

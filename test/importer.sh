@@ -1,14 +1,6 @@
 #!/bin/sh
 # Uses the package as another project does, since code can compile here and not for an importer.
-# It starts in the package's folder.
-set -eu
-
-package=$PWD
-importer=$(mktemp -d)
-trap 'rm -rf "$importer"' EXIT
-cd "$importer"
-stet new . tool empty
-stet add "$package" ops/steplimits
+. test/setup.sh
 
 # README.md's first example is its only indented block. It has to pass a release, and do what its
 # comments say.

@@ -1,15 +1,7 @@
 #!/bin/sh
 # Collects 1,000 guards whose constants aren't their fields' type, in a `const`. The build's limit
 # on steps stands in for a clock, and is exceeded if each limit takes dozens of tries to find.
-# It starts in the package's folder.
-set -eu
-
-package=$PWD
-importer=$(mktemp -d)
-trap 'rm -rf "$importer"' EXIT
-cd "$importer"
-stet new . tool empty
-stet add "$package" ops/steplimits
+. test/setup.sh
 
 cat > src/main.stet <<'END'
 import ops/steplimits { Packing, guards_of }

@@ -1,14 +1,6 @@
 #!/bin/sh
 # Gives 1,000 guards their scales in a built program, within a second, and again in its build.
-# It starts in the package's folder.
-set -eu
-
-package=$PWD
-importer=$(mktemp -d)
-trap 'rm -rf "$importer"' EXIT
-cd "$importer"
-stet new . tool empty
-stet add "$package" ops/steplimits
+. test/setup.sh
 
 cat > src/main.stet <<'END'
 import ops/steplimits { Guard, Limit, Packing }

@@ -1,14 +1,6 @@
 #!/bin/sh
 # Gives site limits to all 1,000 fields of a record, in reverse order, in a released program.
-# It starts in the package's folder.
-set -eu
-
-package=$PWD
-importer=$(mktemp -d)
-trap 'rm -rf "$importer"' EXIT
-cd "$importer"
-stet new . tool empty
-stet add "$package" ops/steplimits
+. test/setup.sh
 
 cat > src/main.stet <<'END'
 import ops/steplimits { Guard, Limit, Packing }

@@ -28,17 +28,21 @@ fn allowed_floors<R: Reading>(limited: [Number], site: Site) -> Floors fails Unr
 // own limits may have lost digits as F64s if they're far below what a table holds.
 fn Number.floor(self) -> Limit {
   if @is_float() {
-    return if @range() is some(range) { Limit { value: widen(range.low()) } } else { @guard.low }
+    return if @guard.rounded_on(none) is some(range) {
+      Limit { value: widen(range.low()) }
+    } else {
+      @guard.low
+    }
   }
 
-  start = min(least_finite, @guard.high.value - 1.0)
+  start = min(-max_finite, @guard.high.value - 1.0)
   if @guard.low.value < start { Limit { value: start } } else { @guard.low }
 }
 
 // A float that vanishes starts at its lower limit's text, which a constant's real value may reject.
 // This looks for a value that's allowed near either limit, or between them.
 fn Number.other_floor<R: Reading>(self, floors: Floors) -> F64? {
-  if not @is_float() or @range() is not none { return none }
+  if not @is_float() or @guard.rounded_on(none) is not none { return none }
 
   // With no tolerance, a guard that vanishes only by its text is refused as vanishing.
   for rounded in [round_up(@guard.low), round_down(@guard.high)] {

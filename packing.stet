@@ -107,6 +107,19 @@ fn Packing.of(numbers: [Number]) -> Packing fails Refusal {
   Packing { table: Table.holding(ranges), report }
 }
 
+fn Number.packed(self) -> Range fails Refusal {
+  claim if succeeds { is_packing_of(result, @guard, @tolerance) }
+  claim if fails Refusal { field, .. } { field == @guard.field }
+  claim if @tolerance is none and @kind is :f64 { succeeds == has_room(@guard) }
+
+  if @tolerance is some(tolerance) { return @packed_within(tolerance) }
+  range = @guard.rounded()
+  if @kind is not :decimal(_) or @can_pass(range) { return range }
+
+  reason: RefusalReason = if @has_a_value() { :no_decimal_survives } else { :no_decimal_fits }
+  fail Refusal { field: @guard.field, reason }
+}
+
 fn Number.packed_within(self, tolerance: F64) -> Range fails Refusal {
   claim if succeeds { is_packing_of(result, @guard, tolerance) }
   claim if fails Refusal { field, .. } { field == @guard.field }

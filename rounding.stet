@@ -1,24 +1,12 @@
 // Rounds one limit to the nearest half-precision float on its safe side, with or without a scale.
 
 import half { F16 }
+import ./limits { Limit }
 import ./scales { Scale, half_near, value_on, widen }
 
 part proofs/rounding
 
 must not panic
-
-// One end of a guard. An open limit rejects its own value, as "below 81.5" does.
-pub data Limit { value: F64, is_open: Bool = false }
-
-// Whether `x` obeys this as an upper limit. A NaN never does.
-pub fn Limit.caps(self, x: F64) -> Bool {
-  if @is_open { x < @value } else { x <= @value }
-}
-
-// Whether `x` obeys this as a lower limit. A NaN never does.
-pub fn Limit.floors(self, x: F64) -> Bool {
-  if @is_open { x > @value } else { x >= @value }
-}
 
 // Returns the largest 16-bit value that obeys an upper limit, or none if even -infinity doesn't.
 pub fn round_down(limit: Limit, scale: Scale? = none) -> F16? {

@@ -81,18 +81,6 @@ fn apply(rule: Rule, path: Str, edit numbers: [Number]) fails Unreadable {
 
 fn field_of(rule: Rule, path: Str) -> Text { path_to(path, rule.range?.part else "") }
 
-fn Guard.raise_low(edit self, limit: Limit) {
-  claim every x: F64 { @accepts(x) == ((old self).accepts(x) and limit.floors(x)) }
-
-  if limit.value.is_nan() or @low.floors(limit.value) { @low = limit }
-}
-
-fn Guard.lower_high(edit self, limit: Limit) {
-  claim every x: F64 { @accepts(x) == ((old self).accepts(x) and limit.caps(x)) }
-
-  if limit.value.is_nan() or @high.caps(limit.value) { @high = limit }
-}
-
 // Returns the limit at one end of a rule. A fraction only comes as text, and has to be rounded to
 // its field's type as the compiler would, since as an F32 "0.50000001" is 0.5. `inward` is 1
 // for a lower limit, and -1 for an upper one.
@@ -110,37 +98,10 @@ fn limit_at(end: End, kind: Kind, inward: F64) -> Limit? {
   Limit { value, is_open: end.is_open }
 }
 
-// Whether two guards get the same range with no scale, or both vanish.
-fn Guard.packs_like(self, other: Guard) -> Bool {
-  claim if result and has_room(self) {
-    every x: F16 { other.accepts(widen(x)) == @accepts(widen(x)) }
-  }
-
-  (@rounded() catch _ { none }) == (other.rounded() catch _ { none })
-}
-
-// The number's rounded limits, or none if they vanish.
-fn Number.range(self) -> Range? {
-  @guard.rounded() catch _ { none }
-}
-
 // Why the number can't go in a table, or none if it can.
 fn Number.refusal(self, site: Site = Map()) -> Refusal? {
   _ = (@at_site(site).packed()) catch refusal { return refusal }
   none
-}
-
-fn Number.packed(self) -> Range fails Refusal {
-  claim if succeeds { is_packing_of(result, @guard, @tolerance) }
-  claim if fails Refusal { field, .. } { field == @guard.field }
-  claim if @tolerance is none and @kind is :f64 { succeeds == has_room(@guard) }
-
-  if @tolerance is some(tolerance) { return @packed_within(tolerance) }
-  range = @guard.rounded()
-  if @kind is not :decimal(_) or @can_pass(range) { return range }
-
-  reason: RefusalReason = if @has_a_value() { :no_decimal_survives } else { :no_decimal_fits }
-  fail Refusal { field: @guard.field, reason }
 }
 
 // Whether the guard accepts some finite value that the field can hold.
@@ -154,8 +115,6 @@ fn Number.has_a_value(self) -> Bool {
 fn Number.can_pass(self, range: Range) -> Bool {
   @first_value_from(range.least()) is some(value) and value <= range.greatest()
 }
-
-const least_finite = -65_504.0
 
 fn Number.is_float(self) -> Bool { @kind is :f64 | :f32 }
 

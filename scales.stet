@@ -35,6 +35,9 @@ pub inline fn Scale.from_words(unit: u16, zero: u16) -> Scale? {
   Scale { power: try Power.of(Int(unit) - least_unit_word - max_power), zero: i16.wrap(zero) }
 }
 
+// The largest finite 16-bit float.
+pub const max_finite = 65_504.0
+
 // The exact value of a 16-bit float.
 pub inline fn widen(x: F16) -> F64 { F64(x.to_f32()) }
 

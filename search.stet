@@ -54,10 +54,10 @@ fn Number.scaled_by(self, power: Power, tolerance: F64) -> Range? {
 
 // Whether a limit lies more than the tolerance beyond every finite value that a unit can give.
 fn Guard.is_out_of_reach(self, power: Power, tolerance: F64) -> Bool {
-  least = value_on(Scale { power, zero: i16.min_value() }, F16.from_f64(least_finite))
-  greatest = value_on(Scale { power, zero: i16.max_value() }, F16.from_f64(-least_finite))
-  (not @low.floors(-F64.infinity()) and least - @low.value > tolerance)
-    or (not @high.caps(F64.infinity()) and @high.value - greatest > tolerance)
+  least = value_on(Scale { power, zero: i16.min_value() }, F16.from_f64(-max_finite))
+  greatest = value_on(Scale { power, zero: i16.max_value() }, F16.from_f64(max_finite))
+  (not @low.is_absent(:low) and least - @low.value > tolerance)
+    or (not @high.is_absent(:high) and @high.value - greatest > tolerance)
 }
 
 // Searches every 32nd zero in `start..end`, which lie between the limits. Each is further from the

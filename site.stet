@@ -108,22 +108,11 @@ fn Number.at_site(self, site: Site) -> Number fails Refusal {
 
   // If the site leaves no value, no tolerance could help, so this fails as it would without one.
   tuned = Number { ..self, guard }
-  if written != Guard { field } and not tuned.has_a_value() {
+  if written.has_a_limit() and not tuned.has_a_value() {
     _ = Number { ..tuned, tolerance: none }.packed()
   }
 
   tuned
-}
-
-// The stricter limit on each side.
-fn Guard.within(self, other: Guard) -> Guard {
-  claim result.field == @field
-  claim every x: F64 { result.accepts(x) == (@accepts(x) and other.accepts(x)) }
-
-  var guard = self
-  guard.raise_low(other.low)
-  guard.lower_high(other.high)
-  guard
 }
 
 // Moves each limit in to the last integer that it allows, as a record's rule on an integer is read.
@@ -158,10 +147,13 @@ fn Guard.on_f32s(self) -> Guard {
 }
 
 // Whether a limit that a site gives lies beyond the record's own. A side that's left out doesn't.
-fn Guard.loosens(self, own: Guard) -> Bool {
-  is_below = @low.floors(own.low.value) and not own.low.floors(@low.value)
-  is_above = @high.caps(own.high.value) and not own.high.caps(@high.value)
-  (is_below and not @low.floors(-F64.infinity())) or (is_above and not @high.caps(F64.infinity()))
+fn Guard.loosens(self, record: Guard) -> Bool {
+  Side.all.any(side => {
+    (given, own) = (@limit(side), record.limit(side))
+    not given.is_absent(side)
+      and given.admits(side, own.value)
+      and not own.admits(side, given.value)
+  })
 }
 
 // Whether a guard accepts just what both the number's own guard and its site limits do. An

@@ -6,14 +6,15 @@ part fields, floors, packing, rules, search, site, words, proofs/words
 
 import half { F16, F16Pair }
 import type_parts { End, Nothing, Optional, Rule }
+import ./limits { Side }
 import ./rounding { round_down, round_up }
-import ./scales { max_power, value_on, widen }
+import ./scales { max_finite, max_power, value_on, widen }
 
 must not panic
 
 pub type Power = scales.Power
 
-pub type Limit = rounding.Limit
+pub type Limit = limits.Limit
 pub type Scale = scales.Scale
 
 // The original limits on one field. A side that's left out has no limit.
@@ -26,8 +27,8 @@ pub data Guard {
 // A guard prints as its rule would be written, as in "2.1 <= pressure <= 3.8".
 Guard is Shown {
   fn text(self) -> Text {
-    low = if @low.floors(-F64.infinity()) { "" } else { "{@low.value} {comparison(@low)} " }
-    high = if @high.caps(F64.infinity()) { "" } else { " {comparison(@high)} {@high.value}" }
+    low = if @low.is_absent(:low) { "" } else { "{@low.value} {comparison(@low)} " }
+    high = if @high.is_absent(:high) { "" } else { " {comparison(@high)} {@high.value}" }
     "{low}{@field}{high}"
   }
 }
@@ -43,6 +44,37 @@ pub fn Guard.accepts(self, x: F64) -> Bool {
       and not (@high.is_open and x == @high.value))
 
   @low.floors(x) and @high.caps(x)
+}
+
+inline fn Guard.limit(self, side: Side) -> Limit {
+  if side is :low { @low } else { @high }
+}
+
+fn Guard.has_a_limit(self) -> Bool { not (@low.is_absent(:low) and @high.is_absent(:high)) }
+
+fn Guard.has_nan(self) -> Bool { @low.value.is_nan() or @high.value.is_nan() }
+
+// The stricter limit on each side.
+fn Guard.within(self, other: Guard) -> Guard {
+  claim result.field == @field
+  claim every x: F64 { result.accepts(x) == (@accepts(x) and other.accepts(x)) }
+
+  var guard = self
+  guard.raise_low(other.low)
+  guard.lower_high(other.high)
+  guard
+}
+
+fn Guard.raise_low(edit self, limit: Limit) {
+  claim every x: F64 { @accepts(x) == ((old self).accepts(x) and limit.floors(x)) }
+
+  if limit.value.is_nan() or @low.floors(limit.value) { @low = limit }
+}
+
+fn Guard.lower_high(edit self, limit: Limit) {
+  claim every x: F64 { @accepts(x) == ((old self).accepts(x) and limit.caps(x)) }
+
+  if limit.value.is_nan() or @high.caps(limit.value) { @high = limit }
 }
 
 // A guard's limits as 16-bit floats, and the scale that they're on, if any. Both ends are included.
@@ -193,14 +225,21 @@ fn Guard.rounded(self) -> Range fails Refusal {
   @rounded_on(none) else fail Refusal { field: @field, reason: :range_vanishes }
 }
 
-fn Guard.has_nan(self) -> Bool { @low.value.is_nan() or @high.value.is_nan() }
-
 // Returns none if the range vanishes.
 inline fn Guard.rounded_on(self, scale: Scale?) -> Range? {
   claim if result is some(range) { is_rounded(range, self) and range.scale() == scale }
 
   range = Range.of(try round_up(@low, scale), try round_down(@high, scale), scale)
   if range.has_vanished() { none } else { range }
+}
+
+// Whether two guards get the same range with no scale, or both vanish.
+fn Guard.packs_like(self, other: Guard) -> Bool {
+  claim if result and has_room(self) {
+    every x: F16 { other.accepts(widen(x)) == @accepts(widen(x)) }
+  }
+
+  @rounded_on(none) == other.rounded_on(none)
 }
 
 // `outside` has the position of the first value that's out of range, which is also its guard's.

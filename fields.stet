@@ -15,159 +15,116 @@ pub trait Reading: Owned reads, builds {
 }
 
 // A lower limit for each number, in the order that `numbers` lists them. A record is sampled many
-// times for each float, and making each field's path would take most of that time.
+// times for each float, and making each field's path would take most of that time. Only a Decimal's
+// can be open, since an F64 may not tell its next value apart.
 internal type Floors = Deque<Limit>
 
-// `is_limited` says whether any rule has been applied to it, and `may_name_constant` whether one
-// has a limit that isn't written out in it. `ends` has the least and the greatest value of its
-// type, if they aren't in its guard already. `position` counts the record's earlier numbers,
-// whether or not they're limited.
+// One number in a record, and what's known of it so far.
 internal type Number {
   guard: Guard,
-  kind: Kind,
-  is_limited: Bool = false,
-  may_name_constant: Bool = false,
-  ends: (F64, F64) = (-F64.max_value(), F64.max_value()),
+  values: Values,
+  is_limited: Bool = false,         // Some rule is about it.
+  may_name_constant: Bool = false,  // One of those has a limit that isn't written out.
   tolerance: F64? = none,
-  position: Size = 0,
+  position: Size = 0,  // This counts the record's earlier numbers, whether or not they're limited.
 }
 
-type Kind = f64 | f32 | whole | decimal(Places)
+// Whether the guard accepts some finite value that the field can hold.
+fn Number.has_a_value(self) -> Bool { @values.has_one_between(@guard.low, @guard.high) }
 
-// How many digits a Decimal has after its point. The language allows up to 18.
-type Places = Int where 0 <= it <= 18
-
-fn units_in_one(places: Places) -> F64 { F64(10.pow(places)) }
-
-// The least finite value that the field can hold and that isn't below `x`, as a reading gives it.
-fn Number.first_value_from(self, x: F64) -> F64? {
-  value = @kind.at_or_above(max(x, @ends.0))
-  if value <= @ends.1 { value } else { none }
-}
-
-fn Kind.at_or_above(self, x: F64) -> F64 {
-  match self {
-    :f64 => x
-    :f32 => F64(if F64(F32(x)) < x { F32(x).nextafter(F32.infinity()) } else { F32(x) })
-    :whole => x.ceil()
-    :decimal(places) => {
-      // From 2^53 units, Decimals are closer together than F64s, so each F64 is one's reading.
-      nearest = (x * units_in_one(places)).round()
-      if nearest.abs() >= F64(1 << 53) { return x }
-
-      // The product can round across a whole number, so its ceiling could be a unit off.
-      for units in [nearest - 1.0, nearest] {
-        if units / units_in_one(places) >= x { return units / units_in_one(places) }
-      }
-
-      (nearest + 1.0) / units_in_one(places)
-    }
-  }
+// Whether some finite value that the field can hold lies in the range.
+fn Number.can_pass(self, range: Range) -> Bool {
+  @values.has_one_between(Limit { value: range.least() }, Limit { value: range.greatest() })
 }
 
 F64 is Reading {
-  fn numbers(path: Str) -> List<Number> { [Number { guard: Guard { field: path }, kind: :f64 }] }
-  fn sample(edit floors: Floors) -> F64 {
-    floor = next_floor(edit floors)
-    if floor.is_open { floor.value.nextafter(F64.infinity()) } else { floor.value }
-  }
+  fn numbers(path: Str) -> List<Number> { lone_number(path, Values { kind: :f64 }) }
+  fn sample(edit floors: Floors) -> F64 { next_floor(edit floors).value }
 }
 
 F32 is Reading {
-  fn numbers(path: Str) -> List<Number> { [Number { guard: Guard { field: path }, kind: :f32 }] }
-  fn sample(edit floors: Floors) -> F32 {
-    floor = next_floor(edit floors)
-    if floor.is_open { F32(floor.value).nextafter(F32.infinity()) } else { F32(floor.value) }
-  }
+  fn numbers(path: Str) -> List<Number> { lone_number(path, Values { kind: :f32 }) }
+  fn sample(edit floors: Floors) -> F32 { F32(next_floor(edit floors).value) }
 }
 
-// A narrow integer's range is a limit too, so "duty: u8" with "duty <= 100" rejects -5. The far
-// ends of the wider types are left out, since they'd round to 65,504 and reject readings that are
-// fine.
+fn lone_number(path: Str, values: Values) -> List<Number> {
+  [Number { guard: Guard { field: path }, values }]
+}
+
 u8 is Reading {
-  fn numbers(path: Str) -> List<Number> { whole(path, 0.0, 255.0) }
+  fn numbers(path: Str) -> List<Number> { integer(path, u8.min_value(), u8.max_value()) }
   fn sample(edit floors: Floors) -> u8 {
     u8(next_floor(edit floors).value.to_int_clamped(u8.min_value(), u8.max_value()))
   }
 }
 
 i8 is Reading {
-  fn numbers(path: Str) -> List<Number> { whole(path, -128.0, 127.0) }
+  fn numbers(path: Str) -> List<Number> { integer(path, i8.min_value(), i8.max_value()) }
   fn sample(edit floors: Floors) -> i8 {
     i8(next_floor(edit floors).value.to_int_clamped(i8.min_value(), i8.max_value()))
   }
 }
 
 u16 is Reading {
-  fn numbers(path: Str) -> List<Number> { whole(path, 0.0, 65_535.0) }
+  fn numbers(path: Str) -> List<Number> { integer(path, u16.min_value(), u16.max_value()) }
   fn sample(edit floors: Floors) -> u16 {
     u16(next_floor(edit floors).value.to_int_clamped(u16.min_value(), u16.max_value()))
   }
 }
 
 i16 is Reading {
-  fn numbers(path: Str) -> List<Number> { whole(path, -32_768.0, 32_767.0) }
+  fn numbers(path: Str) -> List<Number> { integer(path, i16.min_value(), i16.max_value()) }
   fn sample(edit floors: Floors) -> i16 {
     i16(next_floor(edit floors).value.to_int_clamped(i16.min_value(), i16.max_value()))
   }
 }
 
 u32 is Reading {
-  fn numbers(path: Str) -> List<Number> { wide(path, 0, u32.max_value()) }
+  fn numbers(path: Str) -> List<Number> { integer(path, u32.min_value(), u32.max_value()) }
   fn sample(edit floors: Floors) -> u32 {
     u32(next_floor(edit floors).value.to_int_clamped(u32.min_value(), u32.max_value()))
   }
 }
 
 u64 is Reading {
-  fn numbers(path: Str) -> List<Number> { wide(path, 0, u64.max_value()) }
+  fn numbers(path: Str) -> List<Number> { integer(path, u64.min_value(), u64.max_value()) }
   fn sample(edit floors: Floors) -> u64 {
     u64(next_floor(edit floors).value.to_int_clamped(low: 0))
   }
 }
 
 i32 is Reading {
-  fn numbers(path: Str) -> List<Number> { wide(path, i32.min_value(), i32.max_value()) }
+  fn numbers(path: Str) -> List<Number> { integer(path, i32.min_value(), i32.max_value()) }
   fn sample(edit floors: Floors) -> i32 {
     i32(next_floor(edit floors).value.to_int_clamped(i32.min_value(), i32.max_value()))
   }
 }
 
 Int is Reading {
-  fn numbers(path: Str) -> List<Number> { wide(path, Int.min_value(), Int.max_value()) }
+  fn numbers(path: Str) -> List<Number> { integer(path, Int.min_value(), Int.max_value()) }
   fn sample(edit floors: Floors) -> Int { next_floor(edit floors).value.to_int_clamped() }
 }
 
 i128 is Reading {
-  fn numbers(path: Str) -> List<Number> { wide(path, i128.min_value(), i128.max_value()) }
+  fn numbers(path: Str) -> List<Number> { integer(path, i128.min_value(), i128.max_value()) }
   fn sample(edit floors: Floors) -> i128 { i128(next_floor(edit floors).value.to_int_clamped()) }
 }
 
-fn whole(path: Str, low: F64, high: F64) -> List<Number> {
-  guard = Guard { field: path, low: Limit { value: low }, high: Limit { value: high } }
-  [Number { guard, kind: :whole }]
-}
-
-// Of a wide integer's ends, only an unsigned one's 0 is a limit.
-fn wide(path: Str, least: i128, greatest: i128) -> List<Number> {
-  guard = Guard {
-    field: path,
-    low: Limit { value: if least == 0 { 0.0 } else { -F64.infinity() } },
-  }
-
-  [Number { guard, kind: :whole, ends: (F64(least), F64(greatest)) }]
+// A narrow integer's ends are limits too, so "duty: u8" with "duty <= 100" rejects -5. Of a wider
+// one's, only 0 is. The others would round to 65,504 and reject readings that are fine.
+fn integer(path: Str, least: i128, greatest: i128) -> List<Number> {
+  values = Values { kind: :whole, least: F64(least), greatest: F64(greatest) }
+  is_narrow = greatest <= u16.max_value()
+  var guard = Guard { field: path }
+  if is_narrow or least == 0 { guard.low = Limit { value: values.least } }
+  if is_narrow { guard.high = Limit { value: values.greatest } }
+  [Number { guard, values }]
 }
 
 every Decimal is Reading {
   fn numbers(path: Str) -> List<Number> {
     greatest = F64(Int.max_value()) / units_in_one(Self.places)
-    [
-      Number {
-        guard: Guard { field: path },
-        kind: :decimal(Self.places),
-        ends: (-greatest, greatest),
-      },
-    ]
+    lone_number(path, Values { kind: :decimal(Self.places), least: -greatest, greatest })
   }
 
   fn sample(edit floors: Floors) -> Self fails Unreadable {

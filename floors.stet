@@ -27,12 +27,8 @@ fn allowed_floors<R: Reading>(limited: [Number], site: Site) -> Floors fails Unr
 // Where a number's samples start. Only a float can hold its rounded limit exactly, and the others'
 // own limits may have lost digits as F64s if they're far below what a table holds.
 fn Number.floor(self) -> Limit {
-  if @is_float() {
-    return if @guard.rounded_on(none) is some(range) {
-      Limit { value: widen(range.low()) }
-    } else {
-      @guard.low
-    }
+  if @values.kind.is_float() {
+    return Limit { value: @guard.rounded_on(none)?.least() else @sample_inside(@guard.low, :low) }
   }
 
   start = min(-max_finite, @guard.high.value - 1.0)
@@ -42,7 +38,7 @@ fn Number.floor(self) -> Limit {
 // A float that vanishes starts at its lower limit's text, which a constant's real value may reject.
 // This looks for a value that's allowed near either limit, or between them.
 fn Number.other_floor<R: Reading>(self, floors: Floors) -> F64? {
-  if not @is_float() or @guard.rounded_on(none) is not none { return none }
+  if not @values.kind.is_float() or @guard.rounded_on(none) is not none { return none }
 
   // With no tolerance, a guard that vanishes only by its text is refused as vanishing.
   for rounded in [round_up(@guard.low), round_down(@guard.high)] {
@@ -50,8 +46,8 @@ fn Number.other_floor<R: Reading>(self, floors: Floors) -> F64? {
     if @tolerance is none and x.is_finite() and allows<R>(floors, self, x) { return none }
   }
 
-  lows = readings_of(@guard.low).map(low => @first_inside(low, F64.infinity()))
-  highs = readings_of(@guard.high).map(high => @first_inside(high, -F64.infinity()))
+  lows = readings_of(@guard.low).map(low => @sample_inside(low, :low))
+  highs = readings_of(@guard.high).map(high => @sample_inside(high, :high))
   values = lows + highs + [(@guard.low.value + @guard.high.value) / 2.0]
   if values.first_where(x => allows<R>(floors, self, x)) is some(x) { return x }
   if not @may_name_constant { return none }
@@ -73,7 +69,7 @@ fn readings_of(limit: Limit) -> List<Limit> {
 
 // The number with each pair of those limits, if it rounds as its text does with no scale.
 fn Number.readings(self) -> List<Number> {
-  if not @is_float() { return [self] }
+  if not @values.kind.is_float() { return [self] }
   guards = readings_of(@guard.low).flat_map(low => {
     readings_of(@guard.high).map(high => Guard { ..@guard, low, high })
   })
@@ -93,8 +89,8 @@ fn Number.refusal_if_unbuilt<R: Reading>(
   }
 
   if not @may_name_constant { return @refusal(site) }
-  if @limit_near<R>(floors, @guard.low, outward: -F64.infinity()) is some(low)
-      and @limit_near<R>(floors, @guard.high, outward: F64.infinity()) is some(high) {
+  if @limit_near<R>(floors, @guard.low, :low) is some(low)
+      and @limit_near<R>(floors, @guard.high, :high) is some(high) {
     guard = Guard { ..@guard, low, high }
     if @guard.packs_like(guard) { return Number { ..self, guard }.refusal(site) }
   }

@@ -21,6 +21,10 @@ pub inline fn Side.opposite(self) -> Side {
   if self is :low { :high } else { :low }
 }
 
+pub inline fn Side.sign(self) -> Int {
+  if self is :low { -1 } else { 1 }
+}
+
 // The infinity that lies beyond every other value on this side.
 pub inline fn Side.infinity(self) -> F64 {
   if self is :low { -F64.infinity() } else { F64.infinity() }
@@ -33,3 +37,6 @@ internal inline fn Limit.admits(self, side: Side, x: F64) -> Bool {
 
 // Whether this leaves its side with no limit. An excluded infinity is still a limit.
 internal inline fn Limit.is_absent(self, side: Side) -> Bool { @admits(side, side.infinity()) }
+
+// The limit at the F32 that's nearest to this one, which may be on either side of it.
+internal inline fn Limit.nearest_f32(self) -> Limit { Limit { ..self, value: F64(F32(@value)) } }

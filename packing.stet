@@ -61,7 +61,12 @@ pub fn Packing.by_hand(guards: [Guard], tolerances: Tolerances = Map()) -> Packi
     succeeds == every guard in guards { has_room(guard) }
   }
 
-  Packing.of(with_tolerances(guards.map(guard => Number { guard, kind: :f64 }), tolerances))
+  Packing.of(
+    with_tolerances(
+      guards.map(guard => Number { guard, values: Values { kind: :f64 } }),
+      tolerances,
+    )
+  )
 }
 
 fn with_tolerances(numbers: [Number], tolerances: Tolerances) -> List<Number> fails Refusal {
@@ -93,7 +98,7 @@ fn Packing.of(numbers: [Number]) -> Packing fails Refusal {
       and every i, number in numbers { identical(result.report[i].guard, number.guard) }
   }
 
-  claim if every number in numbers { number.tolerance is none and number.kind is :f64 } {
+  claim if every number in numbers { number.tolerance is none and number.values.kind is :f64 } {
     succeeds == every number in numbers { has_room(number.guard) }
   }
 
@@ -110,11 +115,11 @@ fn Packing.of(numbers: [Number]) -> Packing fails Refusal {
 fn Number.packed(self) -> Range fails Refusal {
   claim if succeeds { is_packing_of(result, @guard, @tolerance) }
   claim if fails Refusal { field, .. } { field == @guard.field }
-  claim if @tolerance is none and @kind is :f64 { succeeds == has_room(@guard) }
+  claim if @tolerance is none and @values.kind is :f64 { succeeds == has_room(@guard) }
 
   if @tolerance is some(tolerance) { return @packed_within(tolerance) }
   range = @guard.rounded()
-  if @kind is not :decimal(_) or @can_pass(range) { return range }
+  if @values.kind is not :decimal(_) or @can_pass(range) { return range }
 
   reason: RefusalReason = if @has_a_value() { :no_decimal_survives } else { :no_decimal_fits }
   fail Refusal { field: @guard.field, reason }
@@ -134,7 +139,7 @@ fn Number.packed_within(self, tolerance: F64) -> Range fails Refusal {
 const max_digits = 15
 
 fn Number.has_too_many_digits(self) -> Bool {
-  :decimal(places) = @kind else return false
+  :decimal(places) = @values.kind else return false
   too_large = F64(10.pow(max_digits)) / units_in_one(places)
   [@guard.low.value, @guard.high.value].any(limit => limit.is_finite() and limit.abs() >= too_large)
 }

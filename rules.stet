@@ -59,16 +59,16 @@ fn apply(rule: Rule, path: Str, edit numbers: [Number]) fails Unreadable {
   range = rule.range else fail refusal
   if range.unit is not :number { fail refusal }
   edit number = numbers.first_where(each => each.guard.field == refusal.field) else fail refusal
-  if number.kind is :decimal(places) and places > max_places {
+  if number.values.kind is :decimal(places) and places > max_places {
     fail Unreadable { field: refusal.field, reason: :too_many_places }
   }
 
   if range.low is some(end) {
-    number.guard.raise_low(limit_at(end, number.kind, inward: 1.0) else fail refusal)
+    number.guard.raise_low(limit_at(end, number.values.kind, :low) else fail refusal)
   }
 
   if range.high is some(end) {
-    number.guard.lower_high(limit_at(end, number.kind, inward: -1.0) else fail refusal)
+    number.guard.lower_high(limit_at(end, number.values.kind, :high) else fail refusal)
   }
 
   number.is_limited = true
@@ -82,9 +82,8 @@ fn apply(rule: Rule, path: Str, edit numbers: [Number]) fails Unreadable {
 fn field_of(rule: Rule, path: Str) -> Text { path_to(path, rule.range?.part else "") }
 
 // Returns the limit at one end of a rule. A fraction only comes as text, and has to be rounded to
-// its field's type as the compiler would, since as an F32 "0.50000001" is 0.5. `inward` is 1
-// for a lower limit, and -1 for an upper one.
-fn limit_at(end: End, kind: Kind, inward: F64) -> Limit? {
+// its field's type as the compiler would, since as an F32 "0.50000001" is 0.5.
+fn limit_at(end: End, kind: Kind, side: Side) -> Limit? {
   value = if end.whole is some(n) {
     F64(n)
   } else if kind is :f32 and end.words.to_f32() is some(narrow) {
@@ -94,8 +93,8 @@ fn limit_at(end: End, kind: Kind, inward: F64) -> Limit? {
   }
 
   // The compiler reports an integer's `n < 0` as `n <= -1`, but not if its type is generic.
-  if kind is :whole and end.is_open { return Limit { value: value + inward } }
-  Limit { value, is_open: end.is_open }
+  limit = Limit { value, is_open: end.is_open }
+  if kind is :whole { Limit { value: kind.first_inside(limit, side) } } else { limit }
 }
 
 // Why the number can't go in a table, or none if it can.
@@ -103,20 +102,6 @@ fn Number.refusal(self, site: Site = Map()) -> Refusal? {
   _ = (@at_site(site).packed()) catch refusal { return refusal }
   none
 }
-
-// Whether the guard accepts some finite value that the field can hold.
-fn Number.has_a_value(self) -> Bool {
-  low = @guard.low
-  start = if low.is_open { low.value.nextafter(F64.infinity()) } else { low.value }
-  @first_value_from(start) is some(value) and @guard.high.caps(value)
-}
-
-// Whether some finite value that the field can hold lies in the range.
-fn Number.can_pass(self, range: Range) -> Bool {
-  @first_value_from(range.least()) is some(value) and value <= range.greatest()
-}
-
-fn Number.is_float(self) -> Bool { @kind is :f64 | :f32 }
 
 // Returns the numbers with the limits that the record really has, by trying values on it. It
 // refuses a float whose text would have packed differently with no scale.
@@ -131,9 +116,9 @@ fn measured<R: Reading>(limited: [Number], site: Site) -> List<Number> fails Unr
 
   floors = allowed_floors<R>(limited, site)
   limited.map(number => {
-    if not number.is_float() { return number }
-    low = number.measure<R>(floors, number.guard.low, outward: -F64.infinity())
-    high = number.measure<R>(floors, number.guard.high, outward: F64.infinity())
+    if not number.values.kind.is_float() { return number }
+    low = number.measure<R>(floors, number.guard.low, :low)
+    high = number.measure<R>(floors, number.guard.high, :high)
     guard = Guard { field: number.guard.field, low, high }
     if not number.guard.packs_like(guard) {
       fail Unreadable { field: guard.field, reason: :misread }
@@ -144,10 +129,11 @@ fn measured<R: Reading>(limited: [Number], site: Site) -> List<Number> fails Unr
 }
 
 // Finds where the record stops allowing a float, on the side of one limit.
-fn Number.measure<R: Reading>(self, floors: Floors, limit: Limit, outward: F64) -> Limit {
-  if @limit_near<R>(floors, limit, outward) is some(real) { return real }
+fn Number.measure<R: Reading>(self, floors: Floors, limit: Limit, side: Side) -> Limit {
+  if @limit_near<R>(floors, limit, side) is some(real) { return real }
 
-  var inside = @first_inside(floors.get(@position) else no_floor, F64.infinity())
+  var inside = (floors.get(@position) else no_floor).value
+  outward = side.infinity()
   if allows<R>(floors, self, outward) { return Limit { value: outward } }
 
   // Each pass halves the number of F64s between the two.
@@ -158,29 +144,32 @@ fn Number.measure<R: Reading>(self, floors: Floors, limit: Limit, outward: F64) 
   }
 
   value = if limit.is_open { outside } else { inside }
-  Limit { value: if @kind is :f32 { F64(F32(value)) } else { value }, is_open: limit.is_open }
+  Limit {
+    value: if @values.kind is :f32 { F64(F32(value)) } else { value },
+    is_open: limit.is_open,
+  }
 }
 
 // The record's real limit, if it's found at or near the text.
-fn Number.limit_near<R: Reading>(self, floors: Floors, limit: Limit, outward: F64) -> Limit? {
-  if @stops_at<R>(floors, limit, outward) { return limit }
-  guess = @guess<R>(floors, limit, outward)
-  if @stops_at<R>(floors, guess, outward) { guess } else { none }
+fn Number.limit_near<R: Reading>(self, floors: Floors, limit: Limit, side: Side) -> Limit? {
+  if @stops_at<R>(floors, limit, side) { return limit }
+  guess = @guess<R>(floors, limit, side)
+  if @stops_at<R>(floors, guess, side) { guess } else { none }
 }
 
 // Whether the record allows the last value that a limit does, and rejects the next.
-fn Number.stops_at<R: Reading>(self, floors: Floors, limit: Limit, outward: F64) -> Bool {
-  last = @first_inside(limit, -outward)
-  allows<R>(floors, self, last)
-    and (last == outward or not allows<R>(floors, self, @step(last, outward)))
+fn Number.stops_at<R: Reading>(self, floors: Floors, limit: Limit, side: Side) -> Bool {
+  last = @sample_inside(limit, side)
+  next = @sample_inside(Limit { value: last, is_open: true }, side.opposite())
+  allows<R>(floors, self, last) and (limit.is_absent(side) or not allows<R>(floors, self, next))
 }
 
 // A constant's real limit is an F32 near its text, so it's quicker to look there first. This moves
 // away from the text in steps that double until the record's answer changes, and then narrows that.
-fn Number.guess<R: Reading>(self, floors: Floors, limit: Limit, outward: F64) -> Limit {
+fn Number.guess<R: Reading>(self, floors: Floors, limit: Limit, side: Side) -> Limit {
   text = limit.value
   was_allowed = allows<R>(floors, self, f32_near(text, 0))
-  way = if was_allowed == (outward > 0.0) { 1 } else { -1 }
+  way = if was_allowed == (side is :high) { 1 } else { -1 }
   var reach = 1
   while reach < f32s_in_a_step {
     if allows<R>(floors, self, f32_near(text, way * reach)) != was_allowed { break }
@@ -204,12 +193,11 @@ fn f32_near(x: F64, steps: Int) -> F64 {
   F64(F32.from_ordered_bits(bits))
 }
 
-// The value of a float field that's nearest to a limit and obeys it.
-fn Number.first_inside(self, limit: Limit, inward: F64) -> F64 {
-  if limit.is_open { @step(limit.value, inward) } else { limit.value }
-}
-
-// The next value of a float field's type.
-fn Number.step(self, x: F64, toward: F64) -> F64 {
-  if @kind is :f32 { F64(F32(x).nextafter(F32(toward))) } else { x.nextafter(toward) }
+// The sample that's nearest to a limit and obeys it. Any number but an F32 is made from an F64.
+fn Number.sample_inside(self, limit: Limit, side: Side) -> F64 {
+  if @values.kind is :f32 {
+    Kind.f32.first_inside(limit.nearest_f32(), side)
+  } else {
+    Kind.f64.first_inside(limit, side)
+  }
 }

@@ -21,7 +21,7 @@ Drawn is Reading {
   fn numbers(_path: Str) -> List<Number> {
     DrawnRecord.fields().map(field => Number {
       guard: field.text,
-      kind: field.kind,
+      values: Values { kind: field.kind },
       is_limited: true,
       may_name_constant: field.text != field.real,
     })

@@ -74,7 +74,7 @@ fn Number.slide(self, power: Power, start: Size, end: Size, tolerance: F64) -> R
     if loss(@guard.low, range.least()) > tolerance { return none }
 
     // Skips the zeros whose upper limits lose too much, or stop short of the field's next value.
-    needed = try @first_value_from(range.least())
+    needed = try @values.first_from(Limit { value: range.least() })
     next = n + widest_gap
     skipped = ((end - n - 1) / widest_gap).partition_point(step => {
       scale = scale_numbered(power, next + widest_gap * step)

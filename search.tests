@@ -33,7 +33,7 @@ fn drawn(edit rng: Rng, power: Power) -> Number {
 
   places = Places((rng.below(9) - power - 5).clamp(0, 11))
   kinds: List<Kind> = [:f64, :f32, :whole, :decimal(places)]
-  Number { guard, kind: kinds[rng.below(kinds.size)] }
+  Number { guard, values: Values { kind: kinds[rng.below(kinds.size)] } }
 }
 
 // Tries the few values of a type that are around `low`.
@@ -52,7 +52,7 @@ fn holds_a_value(kind: Kind, low: F64, high: F64) -> Bool {
 
 // The least tolerance that a range meets, or none if no value of the field would pass it.
 fn needed_by(number: Number, range: Range) -> F64? {
-  if not holds_a_value(number.kind, range.least(), range.greatest()) { return none }
+  if not holds_a_value(number.values.kind, range.least(), range.greatest()) { return none }
   (low, high) = (number.guard.low.value, number.guard.high.value)
   max(
     if low.is_finite() { range.least() - low } else { 0.0 },
@@ -118,7 +118,7 @@ test "a guard is never refused if some scale meets its tolerance" (seed: Int, po
 // These are wider than any one scale, so only a zero from the middle is near enough to both ends.
 test "a range that's cut off at both ends gets a zero from its middle" {
   guard = Guard { field: "x", low: Limit { value: -100_000e9 }, high: Limit { value: 120_000e9 } }
-  number = Number { guard, kind: :f64 }
+  number = Number { guard, values: Values { kind: :f64 } }
   expect number.scaled(44_496e9)?.scale() == Scale { power: 9, zero: 10_000 }
   expect number.scaled(44_495e9) is none
 }
@@ -126,7 +126,7 @@ test "a range that's cut off at both ends gets a zero from its middle" {
 // With a unit of 10^-5, the upper limit only reaches 0.9 if the zero is 24,496 or more.
 test "the zero moves on until a value of the field passes" {
   guard = Guard { field: "x", low: Limit { value: -0.05 }, high: Limit { value: each(0.9, 0.95) } }
-  tenths = Number { guard, kind: :decimal(1), ends: (0.9, 1.0) }
+  tenths = Number { guard, values: Values { kind: :decimal(1), least: 0.9, greatest: 1.0 } }
   expect tenths.scaled(F64.infinity()) is some(range)
     and range.accepts(0.9)
     and range.scale()?.power == -5

@@ -45,7 +45,7 @@ fn Packing.at_site(numbers: [Number], site: Site) -> Packing fails Refusal {
   // Nor does an F32's reading of a limit that the site excludes.
   claim if succeeds {
     every i, number in numbers {
-      if number.kind is :f32 and site.get(number.guard.field) is some(limits) {
+      if number.values.kind is :f32 and site.get(number.guard.field) is some(limits) {
         rejects_as_f32(result.table.ranges[i], limits.low)
           and rejects_as_f32(result.table.ranges[i], limits.high)
       }
@@ -91,18 +91,18 @@ fn Number.at_site(self, site: Site) -> Number fails Refusal {
   written = site.get(field) else return self
   if written.has_nan() { fail Refusal { field, reason: :limit_is_nan } }
 
-  given = match @kind {
-    :whole => written.on_integers()
+  given = match @values.kind {
+    :whole => written.moved_in(:whole)
     :f32 => written.excluding_nearest_f32s()
     else => written
   }
 
   // A site's 3.7 may lie beyond an F32's limit of 3.6999998, and still pass no more of its values.
-  compared = if @kind is :f32 { given.on_f32s() } else { given }
+  compared = if @values.kind is :f32 { given.moved_in(:f32) } else { given }
   if compared.loosens(@guard) { fail Refusal { field, reason: :looser_than_record(@guard) } }
 
   guard = @guard.within(given)
-  if @kind is :whole and guard.low.value > guard.high.value {
+  if @values.kind is :whole and guard.low.value > guard.high.value {
     fail Refusal { field, reason: :no_integer_fits }
   }
 
@@ -115,35 +115,20 @@ fn Number.at_site(self, site: Site) -> Number fails Refusal {
   tuned
 }
 
-// Moves each limit in to the last integer that it allows, as a record's rule on an integer is read.
-// One that's too large for an F64 to count by ones stays as it is.
-fn Guard.on_integers(self) -> Guard {
-  (below, above) = (@low.value.floor(), @high.value.ceil())
-  low = Limit { value: if @low.floors(below) { below } else { below + 1.0 } }
-  high = Limit { value: if @high.caps(above) { above } else { above - 1.0 } }
+// Moves each limit in to the last value of a kind that it allows. One that's too large for an F64
+// to count by ones stays as it is.
+fn Guard.moved_in(self, kind: Kind) -> Guard {
+  low = Limit { value: kind.first_inside(@low, :low) }
+  high = Limit { value: kind.first_inside(@high, :high) }
   @within(Guard { field: @field, low, high })
 }
 
 // Makes each excluded limit also exclude its nearest F32, which is what a reading of it would be.
 fn Guard.excluding_nearest_f32s(self) -> Guard {
   var guard = self
-  if @low.is_open {
-    guard.raise_low(Limit { ..@low, value: F64(F32(@low.value)) })
-  }
-
-  if @high.is_open {
-    guard.lower_high(Limit { ..@high, value: F64(F32(@high.value)) })
-  }
-
+  if @low.is_open { guard.raise_low(@low.nearest_f32()) }
+  if @high.is_open { guard.lower_high(@high.nearest_f32()) }
   guard
-}
-
-// Moves each limit in to the last F32 that it allows.
-fn Guard.on_f32s(self) -> Guard {
-  (least, most) = (F32(@low.value), F32(@high.value))
-  low = Limit { value: if @low.floors(least) { least } else { least.nextafter(F32.infinity()) } }
-  high = Limit { value: if @high.caps(most) { most } else { most.nextafter(-F32.infinity()) } }
-  @within(Guard { field: @field, low, high })
 }
 
 // Whether a limit that a site gives lies beyond the record's own. A side that's left out doesn't.
@@ -162,9 +147,10 @@ spec fn is_tuning_of(guard: Guard, number: Number, site_limits: Guard?) -> Bool 
   some(limits) = site_limits else return identical(guard, number.guard)
   guard.field == number.guard.field and every x: F64 {
     if guard.accepts(x) {
-      number.guard.accepts(x) and obeys_site(x, limits, number.kind)
+      number.guard.accepts(x) and obeys_site(x, limits, number.values.kind)
     } else {
-      number.kind is :whole or not (number.guard.accepts(x) and obeys_site(x, limits, number.kind))
+      number.values.kind is :whole
+        or not (number.guard.accepts(x) and obeys_site(x, limits, number.values.kind))
     }
   }
 }

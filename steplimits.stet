@@ -9,6 +9,7 @@ import type_parts { End, Nothing, Optional, Rule }
 import ./limits { Side }
 import ./rounding { round_down, round_up }
 import ./scales { max_finite, max_power, value_on, widen }
+import ./values { Kind, Places, Values, units_in_one }
 
 must not panic
 

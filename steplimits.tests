@@ -16,7 +16,11 @@ Drawn is Reading {
   fn numbers(_path: Str) -> List<Number> {
     spans = DrawnFields.list()
     List.filled_by(spans.size, i => {
-      Number { guard: spans[i].guard("{i}"), kind: spans[i].kind(), is_limited: true }
+      Number {
+        guard: spans[i].guard("{i}"),
+        values: Values { kind: spans[i].kind() },
+        is_limited: true,
+      }
     })
   }
 

@@ -26,6 +26,7 @@ internal type Number {
   is_limited: Bool = false,         // Some rule is about it.
   may_name_constant: Bool = false,  // One of those has a limit that isn't written out.
   tolerance: F64? = none,
+  site_limits: Guard? = none,
   position: Size = 0,  // This counts the record's earlier numbers, whether or not they're limited.
 }
 

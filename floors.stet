@@ -2,9 +2,8 @@
 
 part of steplimits
 
-// Returns each number's floor, once the record has been built from them. The site only decides
-// which guard is named if it can't be.
-fn allowed_floors<R: Reading>(limited: [Number], site: Site) -> Floors fails Unreadable | Refusal {
+// Returns each number's floor, once the record has been built from them.
+fn allowed_floors<R: Reading>(limited: [Number]) -> Floors fails Unreadable | Refusal {
   var floors = Floors()
   for number in limited { set_floor(edit floors, number.position, number.floor()) }
 
@@ -12,8 +11,7 @@ fn allowed_floors<R: Reading>(limited: [Number], site: Site) -> Floors fails Unr
   while problem_with<R>(copy floors) is some(problem) {
     blocking = limited.first_where(number => number.guard.field == problem.field) else fail problem
     value = blocking.other_floor<R>(floors) else {
-      refusals =
-        limited.filter_map(number => number.refusal_if_unbuilt<R>(floors, problem.field, site))
+      refusals = limited.filter_map(number => number.refusal_if_unbuilt<R>(floors, problem.field))
       if refusals.any(refusal => refusal.field == problem.field) { fail refusals[0] }
       fail problem
     }
@@ -78,25 +76,20 @@ fn Number.readings(self) -> List<Number> {
 }
 
 // Why the number can't go in a table, given that no value was found for the field `blocking`.
-fn Number.refusal_if_unbuilt<R: Reading>(
-  self,
-  floors: Floors,
-  blocking: Str,
-  site: Site,
-) -> Refusal? {
+fn Number.refusal_if_unbuilt<R: Reading>(self, floors: Floors, blocking: Str) -> Refusal? {
   if @guard.field == blocking {
-    return (@readings().first_where(reading => not reading.has_a_value()) else self).refusal(site)
+    return (@readings().first_where(reading => not reading.has_a_value()) else self).refusal()
   }
 
-  if not @may_name_constant { return @refusal(site) }
+  if not @may_name_constant { return @refusal() }
   if @limit_near<R>(floors, @guard.low, :low) is some(low)
       and @limit_near<R>(floors, @guard.high, :high) is some(high) {
     guard = Guard { ..@guard, low, high }
-    if @guard.packs_like(guard) { return Number { ..self, guard }.refusal(site) }
+    if @guard.packs_like(guard) { return Number { ..self, guard }.refusal() }
   }
 
   // The record may stop before it gets to this number's rules, so any of these could be right.
-  if @readings().all(reading => reading.refusal(site) is not none) { @refusal(site) } else { none }
+  if @readings().all(reading => reading.refusal() is not none) { @refusal() } else { none }
 }
 
 // Whether the record has no complaint about a value in one field, with the others at their floors.

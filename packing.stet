@@ -25,29 +25,6 @@ ReportLine is Shown {
   }
 }
 
-// Packs the guards that `guards_of` would collect from R. A guard gets a scale only if it can't
-// meet its tolerance without one.
-//
-// Each of `site_limits` tightens the guard of its name before that's rounded. A side that it leaves
-// out stays as R has it, and one that's looser than R's is refused.
-pub fn Packing.of_record<R: Reading>(
-  tolerances: Tolerances = Map(),
-  site_limits: [Guard] = [],
-) -> Packing fails Unreadable | Refusal {
-  // Each of the site's limits has a guard, which passes nothing that they reject.
-  claim if succeeds {
-    every limits in site_limits {
-      any i, line in result.report {
-        line.guard.field == limits.field and is_safe(result.table.ranges[i], limits)
-      }
-    }
-  }
-
-  limited = with_tolerances(limited_numbers<R>(), tolerances)
-  site = site_of(site_limits, limited)
-  Packing.at_site(measured<R>(limited, site), site)
-}
-
 // Packs guards whose fields can hold any F64. A Guard doesn't have its field's type, so a record's
 // have to go through `of_record`.
 pub fn Packing.by_hand(guards: [Guard], tolerances: Tolerances = Map()) -> Packing fails Refusal {
@@ -69,7 +46,9 @@ pub fn Packing.by_hand(guards: [Guard], tolerances: Tolerances = Map()) -> Packi
   )
 }
 
-fn with_tolerances(numbers: [Number], tolerances: Tolerances) -> List<Number> fails Refusal {
+// Gives each number its tolerance. It refuses the first that names no guard, or isn't 0 or more.
+fn with_tolerances(take numbers: List<Number>, tolerances: Tolerances) -> List<Number>
+    fails Refusal {
   claim if tolerances.is_empty() { succeeds }
   claim if succeeds {
     result.size == numbers.size and every i, number in numbers {
@@ -83,30 +62,52 @@ fn with_tolerances(numbers: [Number], tolerances: Tolerances) -> List<Number> fa
     if not (tolerance >= 0.0) { fail Refusal { field, reason: :bad_tolerance(tolerance) } }
   }
 
-  numbers.map(number => Number { ..number, tolerance: tolerances.get(number.guard.field) })
+  for edit number in numbers { number.tolerance = tolerances.get(number.guard.field) }
+  numbers
 }
 
-fn Packing.of(numbers: [Number]) -> Packing fails Refusal {
+// Packs each number by its site's limits and its tolerance, and refuses the first that can't be.
+fn Packing.of(take numbers: List<Number>) -> Packing fails Refusal {
+  // Each guard is rounded and held to its tolerance, by the limits that its site leaves it.
   claim if succeeds {
-    result.table.ranges.size == numbers.size and every i, number in numbers {
-      is_packing_of(result.table.ranges[i], number.guard, number.tolerance)
+    result.table.ranges.size == numbers.size
+      and result.report.size == numbers.size
+      and every i, number in numbers {
+        is_tuning_of(result.report[i].guard, number)
+          and is_packing_of(result.table.ranges[i], result.report[i].guard, number.tolerance)
+      }
+  }
+
+  // Nothing passes that the record's guard or the site's limits reject.
+  claim if succeeds {
+    every i, number in numbers {
+      is_safe(result.table.ranges[i], number.guard)
+        and if number.site_limits is some(limits) { is_safe(result.table.ranges[i], limits) }
     }
   }
 
+  // Nor does an F32's reading of a limit that the site excludes.
   claim if succeeds {
-    result.report.size == numbers.size
-      and every i, number in numbers { identical(result.report[i].guard, number.guard) }
+    every i, number in numbers {
+      if number.values.kind is :f32 and number.site_limits is some(limits) {
+        rejects_as_f32(result.table.ranges[i], limits.low)
+          and rejects_as_f32(result.table.ranges[i], limits.high)
+      }
+    }
   }
 
-  claim if every number in numbers { number.tolerance is none and number.values.kind is :f64 } {
+  claim if every number in numbers {
+    number.tolerance is none and number.site_limits is none and number.values.kind is :f64
+  } {
     succeeds == every number in numbers { has_room(number.guard) }
   }
 
   var ranges = List<Range>(), report = List<ReportLine>()
-  for number in numbers {
-    range = number.packed()
+  for number in take numbers {
+    tuned = number.at_site()
+    range = tuned.packed()
     ranges.push(range)
-    report.push(ReportLine.of(number.guard, range))
+    report.push(ReportLine.of(tuned.guard, range))
   }
 
   Packing { table: Table.holding(ranges), report }
@@ -119,10 +120,20 @@ fn Number.packed(self) -> Range fails Refusal {
 
   if @tolerance is some(tolerance) { return @packed_within(tolerance) }
   range = @guard.rounded()
-  if @values.kind is not :decimal(_) or @can_pass(range) { return range }
+  if @has_no_decimal_in(range) { fail @vanished() }
+  range
+}
 
+// Any other type has a value in every range that has no scale.
+fn Number.has_no_decimal_in(self, range: Range) -> Bool {
+  @values.kind is :decimal(_) and not @can_pass(range)
+}
+
+// The refusal for a number that has no value left once it's rounded with no scale.
+fn Number.vanished(self) -> Refusal {
+  if @guard.rounded_on(none) is none { return @guard.vanished() }
   reason: RefusalReason = if @has_a_value() { :no_decimal_survives } else { :no_decimal_fits }
-  fail Refusal { field: @guard.field, reason }
+  Refusal { field: @guard.field, reason }
 }
 
 fn Number.packed_within(self, tolerance: F64) -> Range fails Refusal {
@@ -158,7 +169,7 @@ fn Number.meets(self, range: Range, tolerance: F64) -> Bool {
     and @can_pass(range)
 }
 
-fn ReportLine.of(guard: Guard, range: Range) -> ReportLine {
+fn ReportLine.of(take guard: Guard, range: Range) -> ReportLine {
   (least, greatest) = (range.least(), range.greatest())
   (low_loss, high_loss) = (loss(guard.low, least), loss(guard.high, greatest))
   ReportLine { guard, least, greatest, low_loss, high_loss, scale: range.scale() }

@@ -2,51 +2,10 @@
 
 part of steplimits
 
-// Returns a guard for each field that has a limit, in the order that the fields are declared. A
-// field of an inner record is named by its path, as in "pump.pressure". If several rules limit one
-// side of a field, the strictest wins. Each has the limits that `Packing.of_record` reports for it.
-//
-// A guard that would vanish is left for `Table.of` to refuse, except in two cases. If no value is
-// found that obeys it, the other guards can't be confirmed. And if rounding leaves a Decimal none
-// of its values, `Table.of` couldn't tell, since a Guard doesn't have its field's type. This then
-// fails with the Refusal of the first guard that vanishes in any way.
-pub fn guards_of<R: Reading>() -> List<Guard> fails Unreadable | Refusal {
-  limited = measured<R>(limited_numbers<R>(), site: Map())
-  refusals = limited.filter_map(number => number.refusal())
-  if refusals.any(refusal => refusal.reason is :no_decimal_survives) { fail refusals[0] }
-  limited.map(number => number.guard)
-}
-
 fn limited_numbers<R: Reading>() -> List<Number> fails Unreadable {
   var numbers = R.numbers("")
   for position, edit number in numbers { number.position = position }
   numbers.filter(number => number.is_limited)
-}
-
-// A rule that no guard can stand for. Leaving it out would let through readings that it rejects.
-// `field` is empty if the rule is about the record as a whole.
-pub data Unreadable { field: Text, reason: UnreadableReason }
-
-pub type UnreadableReason =
-  | not_a_limit(Text)  // This has the rule as it's written.
-  | not_one_value  // The limit is on an optional number, or on the items of a list.
-  | holds_itself  // The record is recursive, so it has no fixed set of fields.
-  | too_many_places  // The limit is on a Decimal with more than 11 places.
-  | misread  // The record itself disagrees with the limits that were read from it.
-  | skipped  // The record's line for Reading skips the field, which hides its type's rules.
-
-Unreadable is Shown {
-  fn text(self) -> Text {
-    place = if @field.is_empty() { "" } else { "{@field}: " }
-    match @reason {
-      :not_a_limit(rule) => "{place}`{rule}` isn't a plain limit on one number"
-      :not_one_value => "{place}a limit inside an optional or a list can't be packed"
-      :holds_itself => "{place}a record that holds its own type can't be packed"
-      :too_many_places => "{place}a limited Decimal can have at most {max_places} places"
-      :misread => "{place}its limits can't be read exactly, so write them out as numbers"
-      :skipped => "{place}a skipped field may have limits that can't be seen"
-    }
-  }
 }
 
 // Limits and readings are compared as F64s. With more places than this, two Decimals on either side
@@ -97,24 +56,20 @@ fn limit_at(end: End, kind: Kind, side: Side) -> Limit? {
   if kind is :whole { Limit { value: kind.first_inside(limit, side) } } else { limit }
 }
 
-// Why the number can't go in a table, or none if it can.
-fn Number.refusal(self, site: Site = Map()) -> Refusal? {
-  _ = (@at_site(site).packed()) catch refusal { return refusal }
-  none
-}
-
 // Returns the numbers with the limits that the record really has, by trying values on it. It
 // refuses a float whose text would have packed differently with no scale.
 //
 // A constant's text can differ from its value. That of "const x: F32 = 0.50000001" is "0.50000001",
 // even where it limits an F64, and that of an F32 sum is worked out as an F64.
-fn measured<R: Reading>(limited: [Number], site: Site) -> List<Number> fails Unreadable | Refusal {
+fn confirmed<R: Reading>(limited: [Number]) -> List<Number> fails Unreadable | Refusal {
   claim if succeeds {
-    result.size == limited.size
-      and every i, number in limited { result[i].guard.field == number.guard.field }
+    result.size == limited.size and every i, number in limited {
+      result[i].guard.field == number.guard.field
+        and identical(result[i].site_limits, number.site_limits)
+    }
   }
 
-  floors = allowed_floors<R>(limited, site)
+  floors = allowed_floors<R>(limited)
   limited.map(number => {
     if not number.values.kind.is_float() { return number }
     low = number.measure<R>(floors, number.guard.low, :low)

@@ -2,23 +2,26 @@
 
 part of steplimits
 
-// A site's limits, by the name of their guard.
-type Site = Map<Text, Guard>
-
-// Refuses the first name that's no number's, or that's given twice.
-fn site_of(site_limits: [Guard], numbers: [Number]) -> Site fails Refusal {
-  // Nothing that the site gave is dropped, and nothing is added.
+// Gives each number any limits that the site has for it. It refuses the first name that's no
+// number's, or that's given twice.
+fn with_site_limits(take numbers: List<Number>, site_limits: [Guard]) -> List<Number>
+    fails Refusal {
+  // Nothing that the site gave is dropped.
   claim if succeeds {
     every limits in site_limits {
-      result.get(limits.field) is some(kept)
-        and identical(kept, limits)
-        and any number in numbers { number.guard.field == limits.field }
+      any number in result {
+        number.guard.field == limits.field and identical(number.site_limits, some(limits))
+      }
     }
   }
 
+  // A number only gets limits that the site gave for its name, and nothing else about it changes.
   claim if succeeds {
-    every field, _ in result {
-      any limits in site_limits { limits.field == field }
+    result.size == numbers.size and every i, number in result {
+      identical(number, Number { ..numbers[i], site_limits: number.site_limits })
+        and if number.site_limits is some(kept) {
+          kept.field == number.guard.field and any limits in site_limits { identical(kept, limits) }
+        }
     }
   }
 
@@ -28,67 +31,21 @@ fn site_of(site_limits: [Guard], numbers: [Number]) -> Site fails Refusal {
     if given.size > 1 { fail Refusal { field, reason: :given_twice } }
   }
 
-  Map.of(site_limits, limits => (limits.field, limits))
-}
-
-fn Packing.at_site(numbers: [Number], site: Site) -> Packing fails Refusal {
-  // Nothing passes that the record's guard or the site's limits reject.
-  claim if succeeds {
-    result.table.ranges.size == numbers.size and every i, number in numbers {
-      is_safe(result.table.ranges[i], number.guard)
-        and if site.get(number.guard.field) is some(limits) {
-          is_safe(result.table.ranges[i], limits)
-        }
-    }
-  }
-
-  // Nor does an F32's reading of a limit that the site excludes.
-  claim if succeeds {
-    every i, number in numbers {
-      if number.values.kind is :f32 and site.get(number.guard.field) is some(limits) {
-        rejects_as_f32(result.table.ranges[i], limits.low)
-          and rejects_as_f32(result.table.ranges[i], limits.high)
-      }
-    }
-  }
-
-  // Each guard is packed as any other is, by the limits that it now has.
-  claim if succeeds {
-    every i, number in numbers {
-      is_tuning_of(result.report[i].guard, number, site.get(number.guard.field))
-        and is_packing_of(result.table.ranges[i], result.report[i].guard, number.tolerance)
-    }
-  }
-
-  var tuned = List<Number>()
-  for at, number in numbers {
-    invariant tuned.size == at and every i in 0..at {
-      is_tuning_of(tuned[i].guard, numbers[i], site.get(numbers[i].guard.field))
-        and identical(tuned[i].tolerance, numbers[i].tolerance)
-    }
-
-    next = number.at_site(site) catch refusal {
-      _ = Packing.of(tuned)  // If an earlier guard is refused too, that's the one to name.
-      fail refusal
-    }
-
-    tuned.push(next)
-  }
-
-  Packing.of(tuned)
+  by_field = Map.of(site_limits, limits => (limits.field, limits))
+  for edit number in numbers { number.site_limits = by_field.get(number.guard.field) }
+  numbers
 }
 
 // The number once its guard has taken on any limits that the site has for it.
-fn Number.at_site(self, site: Site) -> Number fails Refusal {
+fn Number.at_site(take self) -> Number fails Refusal {
   claim if succeeds {
-    is_tuning_of(result.guard, self, site.get(@guard.field))
-      and identical(result, Number { ..self, guard: result.guard })
+    is_tuning_of(result.guard, self) and identical(result, Number { ..self, guard: result.guard })
   }
 
-  claim if fails Refusal { field, .. } { field == @guard.field and site.has(field) }
+  claim if fails Refusal { field, .. } { field == @guard.field and @site_limits is not none }
 
+  written = @site_limits else return self
   field = @guard.field
-  written = site.get(field) else return self
   if written.has_nan() { fail Refusal { field, reason: :limit_is_nan } }
 
   given = match @values.kind {
@@ -106,12 +63,9 @@ fn Number.at_site(self, site: Site) -> Number fails Refusal {
     fail Refusal { field, reason: :no_integer_fits }
   }
 
-  // If the site leaves no value, no tolerance could help, so this fails as it would without one.
+  // If the site leaves no value, no tolerance could help, so none is blamed.
   tuned = Number { ..self, guard }
-  if written.has_a_limit() and not tuned.has_a_value() {
-    _ = Number { ..tuned, tolerance: none }.packed()
-  }
-
+  if written.has_a_limit() and not tuned.has_a_value() { fail tuned.vanished() }
   tuned
 }
 
@@ -143,8 +97,8 @@ fn Guard.loosens(self, record: Guard) -> Bool {
 
 // Whether a guard accepts just what both the number's own guard and its site limits do. An
 // integer's may also reject the fractions at its ends.
-spec fn is_tuning_of(guard: Guard, number: Number, site_limits: Guard?) -> Bool {
-  some(limits) = site_limits else return identical(guard, number.guard)
+spec fn is_tuning_of(guard: Guard, number: Number) -> Bool {
+  some(limits) = number.site_limits else return identical(guard, number.guard)
   guard.field == number.guard.field and every x: F64 {
     if guard.accepts(x) {
       number.guard.accepts(x) and obeys_site(x, limits, number.values.kind)

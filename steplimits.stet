@@ -2,7 +2,7 @@
 
 pub module
 
-part fields, floors, packing, rules, search, site, words, proofs/words
+part fields, floors, from_record, packing, refusals, rules, search, site, words, proofs/words
 
 import half { F16, F16Pair }
 import type_parts { End, Nothing, Optional, Rule }
@@ -145,53 +145,6 @@ fn Table.holding(take ranges: List<Range>) -> Table {
   Table { ranges, has_scales }
 }
 
-// A guard that can't go in a table.
-pub data Refusal { field: Text, reason: RefusalReason }
-
-pub type RefusalReason =
-  | range_vanishes
-  | limit_is_nan
-  // The range lies between two neighboring Decimals. Only a record gives this.
-  | no_decimal_fits
-  // The range holds Decimals, but none once it's rounded. Only a record gives this.
-  | no_decimal_survives
-  // No packing meets the field's tolerance, which this holds.
-  | tolerance_not_met(F64)
-  // Only a scale might meet this tolerance, and the field is a Decimal that's too long for one.
-  | too_many_digits(F64)
-  // These two are about a tolerance, and `field` has the name that it was given for.
-  | bad_tolerance(F64)
-  | no_such_guard
-  // These two are about site limits, and `field` has the name that they were given for.
-  | no_guard_for_site
-  | given_twice
-  // A site's limit lies beyond the record's own guard, which this holds.
-  | looser_than_record(Guard)
-  // A site's limits leave an integer field none of its values.
-  | no_integer_fits
-
-Refusal is Shown {
-  fn text(self) -> Text {
-    match @reason {
-      :range_vanishes => "{@field}: no 16-bit number lies between its limits"
-      :limit_is_nan => "{@field}: one of its limits isn't a number"
-      :no_decimal_fits => "{@field}: no value of its Decimal type lies between its limits"
-      :no_decimal_survives => "{@field}: rounding leaves none of the field's values"
-      :tolerance_not_met(tolerance) => "{@field}: no packing meets its tolerance of {tolerance}"
-      :too_many_digits(tolerance) => {
-        why = "a Decimal gets no scale if a limit has over {max_digits} digits"
-        "{@field}: no packing meets its tolerance of {tolerance}, since {why}"
-      }
-      :bad_tolerance(tolerance) => "{@field}: a tolerance has to be 0 or more, and not {tolerance}"
-      :no_such_guard => "{@field}: there's a tolerance for this name, but no guard"
-      :no_guard_for_site => "{@field}: there are site limits for this name, but no guard"
-      :given_twice => "{@field}: site limits are given twice for this name"
-      :looser_than_record(own) => "{@field}: a site's limit can't be looser than the record's {own}"
-      :no_integer_fits => "{@field}: no integer lies between its limits"
-    }
-  }
-}
-
 // Rounds each lower limit up and each upper limit down. It refuses the first guard that's left with
 // no number to accept.
 pub fn Table.of(guards: [Guard]) -> Table fails Refusal {
@@ -222,8 +175,12 @@ fn Guard.rounded(self) -> Range fails Refusal {
 
   claim if succeeds { is_rounded(result, self) and result.scale() is none }
 
-  if @has_nan() { fail Refusal { field: @field, reason: :limit_is_nan } }
-  @rounded_on(none) else fail Refusal { field: @field, reason: :range_vanishes }
+  @rounded_on(none) else fail @vanished()
+}
+
+// The refusal for a guard that holds no finite 16-bit number.
+fn Guard.vanished(self) -> Refusal {
+  Refusal { field: @field, reason: if @has_nan() { :limit_is_nan } else { :range_vanishes } }
 }
 
 // Returns none if the range vanishes.

@@ -7,17 +7,12 @@ pub trait Reading: Owned reads, builds {
   // Lists the numbers that a value at `path` holds, each with the limits that are known so far.
   internal numbers(path: Str) -> List<Number> fails Unreadable
 
-  // Builds a value whose numbers are each the least that their floor allows, and uses up those
-  // floors. It fails if that value breaks one of the type's rules.
-  internal sample(edit floors: Floors) -> Self fails Unreadable
+  // Builds a value whose numbers are each the least that their start allows, and uses up those
+  // starts. It fails if that value breaks one of the type's rules.
+  internal sample(edit starts: Starts) -> Self fails BrokenRule
 
   else "A reading can hold numbers, records, text, Bools, times, plain cases, optionals and lists."
 }
-
-// A lower limit for each number, in the order that `numbers` lists them. A record is sampled many
-// times for each float, and making each field's path would take most of that time. Only a Decimal's
-// can be open, since an F64 may not tell its next value apart.
-internal type Floors = Deque<Limit>
 
 // One number in a record, and what's known of it so far.
 internal type Number {
@@ -40,12 +35,12 @@ fn Number.can_pass(self, range: Range) -> Bool {
 
 F64 is Reading {
   fn numbers(path: Str) -> List<Number> { lone_number(path, Values { kind: :f64 }) }
-  fn sample(edit floors: Floors) -> F64 { next_floor(edit floors).value }
+  fn sample(edit starts: Starts) -> F64 { next_start(edit starts).value }
 }
 
 F32 is Reading {
   fn numbers(path: Str) -> List<Number> { lone_number(path, Values { kind: :f32 }) }
-  fn sample(edit floors: Floors) -> F32 { F32(next_floor(edit floors).value) }
+  fn sample(edit starts: Starts) -> F32 { F32(next_start(edit starts).value) }
 }
 
 fn lone_number(path: Str, values: Values) -> List<Number> {
@@ -54,61 +49,61 @@ fn lone_number(path: Str, values: Values) -> List<Number> {
 
 u8 is Reading {
   fn numbers(path: Str) -> List<Number> { integer(path, u8.min_value(), u8.max_value()) }
-  fn sample(edit floors: Floors) -> u8 {
-    u8(next_floor(edit floors).value.to_int_clamped(u8.min_value(), u8.max_value()))
+  fn sample(edit starts: Starts) -> u8 {
+    u8(next_start(edit starts).value.to_int_clamped(u8.min_value(), u8.max_value()))
   }
 }
 
 i8 is Reading {
   fn numbers(path: Str) -> List<Number> { integer(path, i8.min_value(), i8.max_value()) }
-  fn sample(edit floors: Floors) -> i8 {
-    i8(next_floor(edit floors).value.to_int_clamped(i8.min_value(), i8.max_value()))
+  fn sample(edit starts: Starts) -> i8 {
+    i8(next_start(edit starts).value.to_int_clamped(i8.min_value(), i8.max_value()))
   }
 }
 
 u16 is Reading {
   fn numbers(path: Str) -> List<Number> { integer(path, u16.min_value(), u16.max_value()) }
-  fn sample(edit floors: Floors) -> u16 {
-    u16(next_floor(edit floors).value.to_int_clamped(u16.min_value(), u16.max_value()))
+  fn sample(edit starts: Starts) -> u16 {
+    u16(next_start(edit starts).value.to_int_clamped(u16.min_value(), u16.max_value()))
   }
 }
 
 i16 is Reading {
   fn numbers(path: Str) -> List<Number> { integer(path, i16.min_value(), i16.max_value()) }
-  fn sample(edit floors: Floors) -> i16 {
-    i16(next_floor(edit floors).value.to_int_clamped(i16.min_value(), i16.max_value()))
+  fn sample(edit starts: Starts) -> i16 {
+    i16(next_start(edit starts).value.to_int_clamped(i16.min_value(), i16.max_value()))
   }
 }
 
 u32 is Reading {
   fn numbers(path: Str) -> List<Number> { integer(path, u32.min_value(), u32.max_value()) }
-  fn sample(edit floors: Floors) -> u32 {
-    u32(next_floor(edit floors).value.to_int_clamped(u32.min_value(), u32.max_value()))
+  fn sample(edit starts: Starts) -> u32 {
+    u32(next_start(edit starts).value.to_int_clamped(u32.min_value(), u32.max_value()))
   }
 }
 
 u64 is Reading {
   fn numbers(path: Str) -> List<Number> { integer(path, u64.min_value(), u64.max_value()) }
-  fn sample(edit floors: Floors) -> u64 {
-    u64(next_floor(edit floors).value.to_int_clamped(low: 0))
+  fn sample(edit starts: Starts) -> u64 {
+    u64(next_start(edit starts).value.to_int_clamped(low: 0))
   }
 }
 
 i32 is Reading {
   fn numbers(path: Str) -> List<Number> { integer(path, i32.min_value(), i32.max_value()) }
-  fn sample(edit floors: Floors) -> i32 {
-    i32(next_floor(edit floors).value.to_int_clamped(i32.min_value(), i32.max_value()))
+  fn sample(edit starts: Starts) -> i32 {
+    i32(next_start(edit starts).value.to_int_clamped(i32.min_value(), i32.max_value()))
   }
 }
 
 Int is Reading {
   fn numbers(path: Str) -> List<Number> { integer(path, Int.min_value(), Int.max_value()) }
-  fn sample(edit floors: Floors) -> Int { next_floor(edit floors).value.to_int_clamped() }
+  fn sample(edit starts: Starts) -> Int { next_start(edit starts).value.to_int_clamped() }
 }
 
 i128 is Reading {
   fn numbers(path: Str) -> List<Number> { integer(path, i128.min_value(), i128.max_value()) }
-  fn sample(edit floors: Floors) -> i128 { i128(next_floor(edit floors).value.to_int_clamped()) }
+  fn sample(edit starts: Starts) -> i128 { i128(next_start(edit starts).value.to_int_clamped()) }
 }
 
 // A narrow integer's ends are limits too, so "duty: u8" with "duty <= 100" rejects -5. Of a wider
@@ -128,16 +123,16 @@ every Decimal is Reading {
     lone_number(path, Values { kind: :decimal(Self.places), least: -greatest, greatest })
   }
 
-  fn sample(edit floors: Floors) -> Self fails Unreadable {
-    floor = next_floor(edit floors)
-    if floor == no_floor { return Self.units(0) }
+  fn sample(edit starts: Starts) -> Self fails BrokenRule {
+    start = next_start(edit starts)
+    if start == no_start { return Self.units(0) }
 
-    least = least_units(floor, Self.places)
-    Self.units(least else fail Unreadable { field: "", reason: :misread })
+    least = least_units(start, Self.places)
+    Self.units(least else fail BrokenRule { field: "" })
   }
 }
 
-// The least Decimal that a floor allows, as a count of its units, or none if an Int can't hold it.
+// The least Decimal that a start allows, as a count of its units, or none if an Int can't hold it.
 fn least_units(limit: Limit, places: Places) -> Int? {
   // This goes through text, since an importer's build doesn't find `from_float` on a generic
   // Decimal.
@@ -161,16 +156,13 @@ every record of Reading is Reading {
     found
   }
 
-  fn sample(edit floors: Floors) -> Self fails Unreadable {
+  fn sample(edit starts: Starts) -> Self fails BrokenRule {
     (Self {
-      for part<F> => F.sample(edit floors) catch inner {
-        fail Unreadable {
-          ..inner,
-          field: path_to(path_to_part("", part.name, part.index), inner.field),
-        }
+      for part<F> => F.sample(edit starts) catch inner {
+        fail BrokenRule { field: path_to(path_to_part("", part.name, part.index), inner.field) }
       }
     }) catch type_parts.Unmet(unmet) {
-      fail misread(Self.facts.rules, unmet)
+      fail broken_rule(Self.facts.rules, unmet)
     }
   }
 }
@@ -186,9 +178,10 @@ every wrapper of Reading is Reading {
     found
   }
 
-  fn sample(edit floors: Floors) -> Self fails Unreadable {
-    (Self { for _<F> => F.sample(edit floors) }) catch type_parts.Unmet(unmet) {
-      fail misread(Self.facts.rules, unmet)
+  // This runs for each field of each sample, and is a tenth slower as a call.
+  inline fn sample(edit starts: Starts) -> Self fails BrokenRule {
+    (Self { for _<F> => F.sample(edit starts) }) catch type_parts.Unmet(unmet) {
+      fail broken_rule(Self.facts.rules, unmet)
     }
   }
 }
@@ -197,12 +190,12 @@ every wrapper of Reading is Reading {
 // a number that may be missing.
 List<T: Reading> is Reading {
   fn numbers(path: Str) -> List<Number> fails Unreadable { unlimited<T>(path) }
-  fn sample(edit _floors: Floors) -> Self { [] }
+  fn sample(edit _starts: Starts) -> Self { [] }
 }
 
 Optional<T: Reading> is Reading {
   fn numbers(path: Str) -> List<Number> fails Unreadable { unlimited<T>(path) }
-  fn sample(edit _floors: Floors) -> Self { none }
+  fn sample(edit _starts: Starts) -> Self { none }
 }
 
 fn unlimited<T: Reading>(path: Str) -> List<Number> fails Unreadable {
@@ -217,7 +210,7 @@ fn unlimited<T: Reading>(path: Str) -> List<Number> fails Unreadable {
 // rules of a record whose fields are private.
 every variant of Nothing is Reading {
   fn numbers(_path: Str) -> List<Number> { [] }
-  fn sample(edit _floors: Floors) -> Self {
+  fn sample(edit _starts: Starts) -> Self {
     for case in Self { return case { for _ => never } }
     panic("a variant has at least one case")
   }
@@ -225,32 +218,27 @@ every variant of Nothing is Reading {
 
 Bool is Reading {
   fn numbers(_path: Str) -> List<Number> { [] }
-  fn sample(edit _floors: Floors) -> Bool { false }
+  fn sample(edit _starts: Starts) -> Bool { false }
 }
 
 Text is Reading {
   fn numbers(_path: Str) -> List<Number> { [] }
-  fn sample(edit _floors: Floors) -> Text { "" }
+  fn sample(edit _starts: Starts) -> Text { "" }
 }
 
 Moment is Reading {
   fn numbers(_path: Str) -> List<Number> { [] }
-  fn sample(edit _floors: Floors) -> Moment { Moment.epoch() }
+  fn sample(edit _starts: Starts) -> Moment { Moment.epoch() }
 }
 
 Duration is Reading {
   fn numbers(_path: Str) -> List<Number> { [] }
-  fn sample(edit _floors: Floors) -> Duration { 0s }
+  fn sample(edit _starts: Starts) -> Duration { 0s }
 }
 
-// A number with no floor can be anything, so it gets the least of all.
-const no_floor = Limit { value: -F64.infinity() }
-
-fn next_floor(edit floors: Floors) -> Limit { floors.pop_front() else no_floor }
-
 // The records around this one each add their part of the field's path.
-fn misread(rules: [Rule], unmet: type_parts.Unmet) -> Unreadable {
-  Unreadable { field: rules.get(unmet.rule)?.range?.part else "", reason: :misread }
+fn broken_rule(rules: [Rule], unmet: type_parts.Unmet) -> BrokenRule {
+  BrokenRule { field: rules.get(unmet.rule)?.range?.part else "" }
 }
 
 fn path_to(path: Str, name: Str) -> Text {

@@ -56,6 +56,50 @@ fn Number.needs_its_type_to_be_refused(self) -> Bool {
   @guard.rounded_on(none) is some(range) and @has_no_decimal_in(range)
 }
 
+// Returns the numbers with the limits that the record really has, by trying values on it.
+fn confirmed<R: Reading>(take numbers: List<Number>) -> List<Number> fails Unreadable | Refusal {
+  claim if succeeds {
+    result.size == numbers.size and every i, number in numbers {
+      result[i].guard.field == number.guard.field
+        and identical(result[i].site_limits, number.site_limits)
+    }
+  }
+
+  sample = Sample.of<R>(numbers)
+  if sample.stuck_at is some(field) {
+    // No constant can be confirmed, so step 5 comes first. If it finds nothing wrong with the field
+    // that has no value, that field's limits were misread.
+    refusals = numbers.filter_map(number => number.refusal_while_stuck<R>(sample))
+    if refusals.any(refusal => refusal.field == field) { fail refusals[0] }
+    fail misread(field)
+  }
+
+  for edit number in numbers {
+    if number.values.kind.is_float() {
+      number = number.measured<R>(sample) else fail misread(number.guard.field)
+    }
+  }
+
+  numbers
+}
+
+fn misread(field: Str) -> Unreadable { Unreadable { field, reason: :misread } }
+
+// The refusal that step 5 would give this number, as far as a stuck sample can tell.
+fn Number.refusal_while_stuck<R: Reading>(self, sample: Sample) -> Refusal? {
+  // The record allowed no value here, so it goes by limits that hold none, if any are likely.
+  if sample.stuck_at == @guard.field {
+    return (@with_likely_limits().first_where(likely => not likely.has_a_value())
+      else self).refusal()
+  }
+
+  if not @may_name_constant { return @refusal() }
+  if @measured<R>(sample) is some(real) { return real.refusal() }
+
+  // The record may stop before it gets to this number's rules, so any of these could be right.
+  if @with_likely_limits().all(likely => likely.refusal() is not none) { @refusal() } else { none }
+}
+
 // The refusal that step 5 would give this number, or none if it can be packed.
 fn Number.refusal(self) -> Refusal? {
   _ = (@at_site().packed()) catch refusal { return refusal }

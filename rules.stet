@@ -2,6 +2,7 @@
 
 part of steplimits
 
+// The record's numbers that have rules, with their limits as the compiler reports them.
 fn limited_numbers<R: Reading>() -> List<Number> fails Unreadable {
   var numbers = R.numbers("")
   for position, edit number in numbers { number.position = position }
@@ -54,105 +55,4 @@ fn limit_at(end: End, kind: Kind, side: Side) -> Limit? {
   // The compiler reports an integer's `n < 0` as `n <= -1`, but not if its type is generic.
   limit = Limit { value, is_open: end.is_open }
   if kind is :whole { Limit { value: kind.first_inside(limit, side) } } else { limit }
-}
-
-// Returns the numbers with the limits that the record really has, by trying values on it. It
-// refuses a float whose text would have packed differently with no scale.
-//
-// A constant's text can differ from its value. That of "const x: F32 = 0.50000001" is "0.50000001",
-// even where it limits an F64, and that of an F32 sum is worked out as an F64.
-fn confirmed<R: Reading>(limited: [Number]) -> List<Number> fails Unreadable | Refusal {
-  claim if succeeds {
-    result.size == limited.size and every i, number in limited {
-      result[i].guard.field == number.guard.field
-        and identical(result[i].site_limits, number.site_limits)
-    }
-  }
-
-  floors = allowed_floors<R>(limited)
-  limited.map(number => {
-    if not number.values.kind.is_float() { return number }
-    low = number.measure<R>(floors, number.guard.low, :low)
-    high = number.measure<R>(floors, number.guard.high, :high)
-    guard = Guard { field: number.guard.field, low, high }
-    if not number.guard.packs_like(guard) {
-      fail Unreadable { field: guard.field, reason: :misread }
-    }
-
-    Number { ..number, guard }
-  })
-}
-
-// Finds where the record stops allowing a float, on the side of one limit.
-fn Number.measure<R: Reading>(self, floors: Floors, limit: Limit, side: Side) -> Limit {
-  if @limit_near<R>(floors, limit, side) is some(real) { return real }
-
-  var inside = (floors.get(@position) else no_floor).value
-  outward = side.infinity()
-  if allows<R>(floors, self, outward) { return Limit { value: outward } }
-
-  // Each pass halves the number of F64s between the two.
-  var outside = outward
-  for _ in 0..64 {
-    middle = F64.from_ordered_bits(u64((i128(inside.ordered_bits()) + outside.ordered_bits()) / 2))
-    if allows<R>(floors, self, middle) { inside = middle } else { outside = middle }
-  }
-
-  value = if limit.is_open { outside } else { inside }
-  Limit {
-    value: if @values.kind is :f32 { F64(F32(value)) } else { value },
-    is_open: limit.is_open,
-  }
-}
-
-// The record's real limit, if it's found at or near the text.
-fn Number.limit_near<R: Reading>(self, floors: Floors, limit: Limit, side: Side) -> Limit? {
-  if @stops_at<R>(floors, limit, side) { return limit }
-  guess = @guess<R>(floors, limit, side)
-  if @stops_at<R>(floors, guess, side) { guess } else { none }
-}
-
-// Whether the record allows the last value that a limit does, and rejects the next.
-fn Number.stops_at<R: Reading>(self, floors: Floors, limit: Limit, side: Side) -> Bool {
-  last = @sample_inside(limit, side)
-  next = @sample_inside(Limit { value: last, is_open: true }, side.opposite())
-  allows<R>(floors, self, last) and (limit.is_absent(side) or not allows<R>(floors, self, next))
-}
-
-// A constant's real limit is an F32 near its text, so it's quicker to look there first. This moves
-// away from the text in steps that double until the record's answer changes, and then narrows that.
-fn Number.guess<R: Reading>(self, floors: Floors, limit: Limit, side: Side) -> Limit {
-  text = limit.value
-  was_allowed = allows<R>(floors, self, f32_near(text, 0))
-  way = if was_allowed == (side is :high) { 1 } else { -1 }
-  var reach = 1
-  while reach < f32s_in_a_step {
-    if allows<R>(floors, self, f32_near(text, way * reach)) != was_allowed { break }
-    reach *= 2
-  }
-
-  unchanged = reach / 2 + ((reach - 1) / 2).partition_point(n => {
-    allows<R>(floors, self, f32_near(text, way * (reach / 2 + 1 + n))) == was_allowed
-  })
-
-  steps = if was_allowed == limit.is_open { unchanged + 1 } else { unchanged }
-  Limit { ..limit, value: f32_near(text, way * steps) }
-}
-
-// From one normal 16-bit value to the next.
-const f32s_in_a_step = 1 << 13
-
-// The F32 that's some steps above the one nearest to `x`. It's a NaN if that's beyond an infinity.
-fn f32_near(x: F64, steps: Int) -> F64 {
-  bits = u32.of(i128(F32(x).ordered_bits()) + steps) else return F64.nan()
-  F64(F32.from_ordered_bits(bits))
-}
-
-// The sample that's nearest to a limit and obeys it. Any number but an F32 is made from an F64.
-fn Number.sample_inside(self, limit: Limit, side: Side) -> F64 {
-  if @values.kind is :f32 {
-    Kind.f32.first_inside(limit.nearest_f32(), side)
-  } else {
-    Kind.f64.first_inside(limit, side)
-  }
 }

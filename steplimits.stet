@@ -2,14 +2,24 @@
 
 pub module
 
-part fields, floors, from_record, packing, refusals, rules, search, site, words, proofs/words
+part constants
+part fields
+part from_record
+part packing
+part refusals
+part rules
+part samples
+part search
+part site
+part words
+part proofs/words
 
 import half { F16, F16Pair }
 import type_parts { End, Nothing, Optional, Rule }
 import ./limits { Side }
 import ./rounding { round_down, round_up }
 import ./scales { max_finite, max_power, value_on, widen }
-import ./values { Kind, Places, Values, units_in_one }
+import ./values { Kind, Places, Rank, Values, units_in_one }
 
 must not panic
 

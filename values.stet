@@ -64,3 +64,21 @@ fn decimal_from(x: F64, places: Places) -> F64 {
 
   (nearest + 1.0) / units_in_one(places)
 }
+
+// Numbers the floats of one kind in order, so that neighbors differ by 1. There's room to step past
+// either end.
+pub type Rank = i128 where -(1 << 65) <= it <= 1 << 65
+
+// The rank of the F32 nearest to `x` if that's the kind, and otherwise of `x` among the F64s.
+pub inline fn Kind.rank(self, x: F64) -> Rank {
+  if self is :f32 { i128(F32(x).ordered_bits()) } else { i128(x.ordered_bits()) }
+}
+
+// The float that has a rank. Beyond an infinity, it's a NaN.
+pub inline fn Kind.at_rank(self, rank: i128) -> F64 {
+  if self is :f32 {
+    return F32.from_ordered_bits(u32.of(rank) else return F64.nan())
+  }
+
+  F64.from_ordered_bits(u64.of(rank) else return F64.nan())
+}

@@ -1,20 +1,20 @@
-// A record's rules are fixed by the build, so `Drawn` stands in for one whose fields a test
+// A record's rules are fixed by the build, so `SpansRecord` stands in for one whose fields a test
 // chooses.
-type Drawn {}
+type SpansRecord {}
 
-port DrawnFields {
+port Spans {
   list() -> List<Span>
 }
 
-type Chosen { spans: List<Span> }
+type ChosenSpans { spans: List<Span> }
 
-Chosen is DrawnFields {
+ChosenSpans is Spans {
   fn list(self) -> List<Span> { @spans }
 }
 
-Drawn is Reading {
+SpansRecord is Reading {
   fn numbers(_path: Str) -> List<Number> {
-    spans = DrawnFields.list()
+    spans = Spans.list()
     List.filled_by(spans.size, i => {
       Number {
         guard: spans[i].guard("{i}"),
@@ -24,12 +24,12 @@ Drawn is Reading {
     })
   }
 
-  fn sample(edit _floors: Floors) -> Drawn fails Unreadable {
-    if DrawnFields.list().find_where(span => span.first > span.last) is some(i) {
-      fail Unreadable { field: "{i}", reason: :misread }
+  fn sample(edit _starts: Starts) -> SpansRecord fails BrokenRule {
+    if Spans.list().find_where(span => span.first > span.last) is some(i) {
+      fail BrokenRule { field: "{i}" }
     }
 
-    Drawn {}
+    SpansRecord {}
   }
 }
 
@@ -60,8 +60,8 @@ fn Span.can_pass(self) -> Bool {
 
 fn expect_table_only_if_passable(spans: [Span]) {
   impassable = spans.find_where(span => not span.can_pass()).map(i => "{i}")
-  with DrawnFields = Chosen { spans } {
-    table = Table.of(guards_of<Drawn>()) catch Refusal(refusal) {
+  with Spans = ChosenSpans { spans } {
+    table = Table.of(guards_of<SpansRecord>()) catch Refusal(refusal) {
       expect impassable == refusal.field
       return
     }

@@ -1,25 +1,25 @@
-// A record's rules are fixed by the build, so `Drawn` stands in for one whose constants a test
-// chooses. Each record is compared with one that has its constants' values written out.
-type Drawn {}
+// A record's rules are fixed by the build, so `ConstantsRecord` stands in for one whose constants a
+// test chooses. Each record is compared with one that has its constants' values written out.
+type ConstantsRecord {}
 
 // `text` is what the compiler reports, and `real` is what the record tests.
 type Field { kind: Kind, text: Guard, real: Guard }
 
-port DrawnRecord {
+port Constants {
   fields() -> List<Field>
   is_tested_backward() -> Bool
 }
 
-type Chosen { chosen: List<Field>, is_backward: Bool }
+type ChosenConstants { chosen: List<Field>, is_backward: Bool }
 
-Chosen is DrawnRecord {
+ChosenConstants is Constants {
   fn fields(self) -> List<Field> { @chosen }
   fn is_tested_backward(self) -> Bool { @is_backward }
 }
 
-Drawn is Reading {
+ConstantsRecord is Reading {
   fn numbers(_path: Str) -> List<Number> {
-    DrawnRecord.fields().map(field => Number {
+    Constants.fields().map(field => Number {
       guard: field.text,
       values: Values { kind: field.kind },
       is_limited: true,
@@ -27,16 +27,16 @@ Drawn is Reading {
     })
   }
 
-  fn sample(edit floors: Floors) -> Drawn fails Unreadable {
+  fn sample(edit starts: Starts) -> ConstantsRecord fails BrokenRule {
     var broken = List<Text>()
-    for field in DrawnRecord.fields() {
-      x = if field.kind is :f32 { F64(F32.sample(edit floors)) } else { F64.sample(edit floors) }
+    for field in Constants.fields() {
+      x = if field.kind is :f32 { F64(F32.sample(edit starts)) } else { F64.sample(edit starts) }
       if not field.real.accepts(x) { broken.push(field.real.field) }
     }
 
-    if DrawnRecord.is_tested_backward() { broken.reverse() }
-    if broken.first() is some(field) { fail Unreadable { field, reason: :misread } }
-    Drawn {}
+    if Constants.is_tested_backward() { broken.reverse() }
+    if broken.first() is some(field) { fail BrokenRule { field } }
+    ConstantsRecord {}
   }
 }
 
@@ -110,9 +110,9 @@ fn outcomes(drawn: [DrawnField], is_written_out: Bool, is_backward: Bool = false
   }
 
   chosen = List.filled_by(drawn.size, i => drawn[i].field("{i}", is_written_out))
-  with DrawnRecord = Chosen { chosen, is_backward } {
-    packed = ("{Packing.of_record<Drawn>(tolerances).report}") catch e { "{e}" }
-    (packed, ("{guards_of<Drawn>()}") catch e { "{e}" })
+  with Constants = ChosenConstants { chosen, is_backward } {
+    packed = ("{Packing.of_record<ConstantsRecord>(tolerances).report}") catch e { "{e}" }
+    (packed, ("{guards_of<ConstantsRecord>()}") catch e { "{e}" })
   }
 }
 

@@ -3,7 +3,7 @@
 // Each step deals with every field before the next step begins, so the refusal is the first of:
 // 1. a rule that can't be packed (`limited_numbers`);
 // 2. a bad tolerance (`with_tolerances`);
-// 3. a bad name in the site's limits (`with_site_limits`);
+// 3. a bad name in the site's limits (`site_of`);
 // 4. a misread constant (`confirmed`);
 // 5. a guard that can't be packed, in the fields' order (`Packing.of`).
 
@@ -27,9 +27,9 @@ pub fn Packing.of_record<R: Reading>(
     }
   }
 
-  collected = limited_numbers<R>()
-  with_settings = with_site_limits(with_tolerances(collected, tolerances), site_limits)
-  Packing.of(confirmed<R>(with_settings))
+  numbers = with_tolerances(limited_numbers<R>(), tolerances)
+  site = site_of(site_limits, numbers)
+  Packing.of(confirmed<R>(with_site_limits(numbers, site)))
 }
 
 // Returns a guard for each field that has a limit, in the order that the fields are declared. A

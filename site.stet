@@ -2,26 +2,23 @@
 
 part of steplimits
 
-// Gives each number any limits that the site has for it. It refuses the first name that's no
-// number's, or that's given twice.
-fn with_site_limits(take numbers: List<Number>, site_limits: [Guard]) -> List<Number>
-    fails Refusal {
-  // Nothing that the site gave is dropped.
+// A site's limits, by the name of their guard.
+type Site = Map<Text, Guard>
+
+// Refuses the first name that's no number's, or that's given twice.
+fn site_of(site_limits: [Guard], numbers: [Number]) -> Site fails Refusal {
+  // Nothing that the site gave is dropped, and nothing is added.
   claim if succeeds {
     every limits in site_limits {
-      any number in result {
-        number.guard.field == limits.field and identical(number.site_limits, some(limits))
-      }
+      result.get(limits.field) is some(kept)
+        and identical(kept, limits)
+        and any number in numbers { number.guard.field == limits.field }
     }
   }
 
-  // A number only gets limits that the site gave for its name, and nothing else about it changes.
   claim if succeeds {
-    result.size == numbers.size and every i, number in result {
-      identical(number, Number { ..numbers[i], site_limits: number.site_limits })
-        and if number.site_limits is some(kept) {
-          kept.field == number.guard.field and any limits in site_limits { identical(kept, limits) }
-        }
+    every field, _ in result {
+      any limits in site_limits { limits.field == field }
     }
   }
 
@@ -31,8 +28,16 @@ fn with_site_limits(take numbers: List<Number>, site_limits: [Guard]) -> List<Nu
     if given.size > 1 { fail Refusal { field, reason: :given_twice } }
   }
 
-  by_field = Map.of(site_limits, limits => (limits.field, limits))
-  for edit number in numbers { number.site_limits = by_field.get(number.guard.field) }
+  Map.of(site_limits, limits => (limits.field, limits))
+}
+
+// Gives each number any limits that the site has for it.
+fn with_site_limits(take numbers: List<Number>, site: Site) -> List<Number> {
+  claim result.size == numbers.size and every i, number in numbers {
+    identical(result[i], Number { ..number, site_limits: site.get(number.guard.field) })
+  }
+
+  for edit number in numbers { number.site_limits = site.get(number.guard.field) }
   numbers
 }
 

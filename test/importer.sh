@@ -2,19 +2,7 @@
 # Uses the package as another project does, since code can compile here and not for an importer.
 . test/setup.sh
 
-# README.md's first example is its only indented block. It has to pass a release, and do what its
-# comments say.
-sed -n 's/^    //p' "$package/README.md" > src/main.stet
-words=$(sed -n 's|^const words = .*  // ||p' src/main.stet)
-cat > src/main.tests <<END
-test "the words are those in README.md's comment" { expect words == $words }
-END
-
-stet release -o out/example
-out/example > printed
-printf '%s\n' 'true' 'needs coolant < 81.5' | diff - printed
-
-# Its other examples are fenced, and so is what each prints.
+# Prints one of README.md's fenced blocks, by its language and its number.
 fenced() {
   awk -v start="\`\`\`$1" -v wanted="$2" '
     $0 == "```" { inside = 0 }
@@ -23,11 +11,11 @@ fenced() {
   ' "$package/README.md"
 }
 
-rm src/main.tests
-for example in 1 2; do
+# Each example has to pass a release, and print what README.md shows after it.
+for example in 1 2 3; do
   fenced stet $example > src/main.stet
-  stet release -o out/report
-  out/report > printed
+  stet release -o out/example
+  out/example > printed
   fenced text $example | diff - printed
 done
 

@@ -22,7 +22,7 @@ internal type Number {
   may_name_constant: Bool = false,  // One of those has a limit that isn't written out.
   tolerance: F64? = none,
   site_limits: Guard? = none,
-  position: Size = 0,  // This counts the record's earlier numbers, whether or not they're limited.
+  position: Size = 0,  // This counts earlier numbers that have no limits too.
 }
 
 // Whether the guard accepts some finite value that the field can hold.

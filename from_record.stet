@@ -6,6 +6,8 @@
 // 3. a bad name in the site's limits (`site_of`);
 // 4. a misread constant (`confirmed`);
 // 5. a guard that can't be packed, in the fields' order (`Packing.of`).
+//
+// The one exception is a record that no sample can be built of, which `confirmed` deals with.
 
 part of steplimits
 
@@ -89,8 +91,8 @@ fn misread(field: Str) -> Unreadable { Unreadable { field, reason: :misread } }
 fn Number.refusal_while_stuck<R: Reading>(self, sample: Sample) -> Refusal? {
   // The record allowed no value here, so it goes by limits that hold none, if any are likely.
   if sample.stuck_at == @guard.field {
-    return (@with_likely_limits().first_where(likely => not likely.has_a_value())
-      else self).refusal()
+    empty = @with_likely_limits().filter(likely => not likely.has_a_value())
+    return (empty.first() else self).refusal()
   }
 
   if not @may_name_constant { return @refusal() }

@@ -38,12 +38,8 @@ pub fn Packing.by_hand(guards: [Guard], tolerances: Tolerances = Map()) -> Packi
     succeeds == every guard in guards { has_room(guard) }
   }
 
-  Packing.of(
-    with_tolerances(
-      guards.map(guard => Number { guard, values: Values { kind: :f64 } }),
-      tolerances,
-    )
-  )
+  numbers = guards.map(guard => Number { guard, values: Values { kind: :f64 } })
+  Packing.of(with_tolerances(numbers, tolerances))
 }
 
 // Gives each number its tolerance. It refuses the first that names no guard, or isn't 0 or more.

@@ -52,7 +52,8 @@ fn limit_at(end: End, kind: Kind, side: Side) -> Limit? {
     try (end.words.to_float() else end.words.to_inf_or_nan())
   }
 
-  // The compiler reports an integer's `n < 0` as `n <= -1`, but not if its type is generic.
   limit = Limit { value, is_open: end.is_open }
+
+  // The compiler reports an integer's `n < 0` as `n <= -1`, but not if its type is generic.
   if kind is :whole { Limit { value: kind.first_inside(limit, side) } } else { limit }
 }
